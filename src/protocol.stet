@@ -1,0 +1,40 @@
+// The messages. Each is one line of JSON, and names the call that it belongs to.
+import json { Json }
+import ./job { Job }
+import ./round { Round }
+
+// The largest job fits, even with ten digits and a space for every travel time.
+pub const max_line_size = 4 << 20
+
+// The caller's name for a call.
+pub type CallId = Text where 1 <= it.size <= 200
+
+pub type Request = plan(Plan)
+pub data Plan { call: CallId, job: Job }
+pub Request is Json { tag = :member("type") }
+
+pub type Reply = done(Done) | refused(Refused) | goodbye(Goodbye)
+pub data Done { call: CallId, round: Round }
+pub data Refused { call: CallId, reason: Refusal, detail: Text? = none }
+pub data Goodbye { reason: Farewell }
+pub Reply is Json { tag = :member("type") }
+
+pub type Refusal = invalid
+
+// Why the server is closing a connection.
+pub type Farewell = bad_line | line_too_long | full
+
+// A line that isn't a request. If it names a call, just that request is refused.
+pub data BadLine { call: CallId?, detail: Text }
+
+pub fn parse_request(line: [u8]) -> Request fails BadLine {
+  json.decode_strict<Request>(line) catch e {
+    fail BadLine { call: named_call(line), detail: e.public_message() }
+  }
+}
+
+data Named is Json { call: CallId }
+
+fn named_call(line: [u8]) -> CallId? { json.try_decode<Named>(try line.utf8())?.call }
+
+pub fn Reply.line(self) -> Text { json.encode(self) + "\n" }

@@ -1,0 +1,87 @@
+// A round as the caller sees it, and the rules that it has to keep. Whatever chooses the order of
+// the stops only proposes it, and `Round.of` decides.
+import json { Json }
+import ./job { Job, depot }
+
+pub type Round {
+  pub readonly order: List<Int>,     // the stops that are served
+  pub readonly times: List<Int>,     // when each of those deliveries begins
+  pub readonly unplaced: List<Int>,  // the other stops
+  pub readonly seconds: Int,         // from the van's start until it's back at the depot
+}
+
+pub Round is Json
+
+// Every stop is listed exactly once, and nothing else is.
+pub spec fn Round.lists_each_stop_once(self, job: Job) -> Bool {
+  (every stop in @order { 1 <= stop <= job.stops.size })
+    and (every stop in @unplaced { 1 <= stop <= job.stops.size })
+    and every stop in 1..=job.stops.size { @order.count_of(stop) + @unplaced.count_of(stop) == 1 }
+}
+
+// When a van that has made the first `count` of these deliveries can get to `place`.
+spec fn arrival(job: Job, order: [Int], times: [Int], count: Int, place: Int) -> Int {
+  if count == 0 { return job.start + job.travel[depot][place] }
+  last = order[count - 1]
+  times[count - 1] + job.stops[last - 1].service + job.travel[last][place]
+}
+
+// The van only waits for a window to open, misses none, and is back before its shift ends.
+pub spec fn Round.is_on_time(self, job: Job) -> Bool {
+  @times.size == @order.size
+    and (every i, stop in @order {
+      @times[i] == max(arrival(job, @order, @times, i, stop), job.stops[stop - 1].opens)
+        and @times[i] <= job.stops[stop - 1].closes
+    })
+    and job.start + @seconds == arrival(job, @order, @times, @order.size, depot)
+    and job.start + @seconds <= job.end
+}
+
+pub spec fn Round.is_sound(self, job: Job) -> Bool {
+  @lists_each_stop_once(job) and @is_on_time(job)
+}
+
+// Returns the round that serves these stops in this order, or none if it would break a rule.
+pub fn Round.of(job: Job, order: [Int]) -> Round? {
+  claim if result is some(round) { round.order == order and round.is_sound(job) }
+
+  var is_served = List.filled(job.stops.size + 1, false), times = List<Int>()
+  var place = depot, now = Int(job.start)
+  for done, number in order {
+    invariant is_served.size == job.stops.size + 1 and times.size == done
+    invariant every i in 0..done { 1 <= order[i] <= job.stops.size }
+    invariant every n in 1..is_served.size { order[..done].count_of(n) == Int(is_served[n]) }
+    invariant place == if done == 0 { depot } else { order[done - 1] }
+    invariant now
+      == if done == 0 { Int(job.start) } else { times[done - 1] + job.stop(place).service }
+    invariant every i in 0..done {
+      times[i] == max(arrival(job, order, times, i, order[i]), job.stops[order[i] - 1].opens)
+        and times[i] <= job.stops[order[i] - 1].closes
+    }
+
+    if not (1 <= number <= job.stops.size) or is_served[number] { return none }
+    stop = job.stop(number)
+    begins = max(now + job.travel[place][number], Int(stop.opens))
+    if begins > stop.closes { return none }
+
+    is_served[number] = true
+    times.push(begins)
+    place = number
+    now = begins + stop.service
+  }
+
+  back = now + job.travel[place][depot]
+  if back > job.end { return none }
+
+  var unplaced = List<Int>()
+  for number in 1..is_served.size {
+    invariant every n in unplaced { 1 <= n < number }
+    invariant every n in 1..is_served.size {
+      unplaced.count_of(n) == Int(n < number and not is_served[n])
+    }
+
+    if not is_served[number] { unplaced.push(number) }
+  }
+
+  Round { order, times, unplaced, seconds: back - job.start }
+}

@@ -1,0 +1,19 @@
+import ./samples { along_a_road, window }
+
+test "a round counts driving, waiting and service, and lists the stops that it leaves out" {
+  job = along_a_road([window(0, 500, 7), window(0, 0), window(200, 300, 5)], start: 100)
+  expect Round.of(job, [3, 1])
+    == Round { order: [3, 1], times: [200, 225], unplaced: [2], seconds: 142 }
+  expect Round.of(job, []) == Round { order: [], times: [], unplaced: [1, 2, 3], seconds: 0 }
+}
+
+test "the last second of a window or a shift counts, and the next doesn't" {
+  expect Round.of(along_a_road([window(0, 10, 5)], end: 25), [1]) is not none
+  expect Round.of(along_a_road([window(0, 9, 5)], end: 25), [1]) is none
+  expect Round.of(along_a_road([window(0, 10, 5)], end: 24), [1]) is none
+}
+
+test "a stop that's repeated or doesn't exist makes no round" {
+  job = along_a_road([window(0, 500), window(0, 500)])
+  for order in [[1, 1], [1, 0], [1, 3], [1, -1]] { expect Round.of(job, order) is none }
+}
