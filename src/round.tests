@@ -1,4 +1,6 @@
-import ./samples { along_a_road, window }
+import random
+import ./model
+import ./samples { along_a_road, scrambled, window }
 
 test "a round counts driving, waiting and service, and lists the stops that it leaves out" {
   job = along_a_road([window(0, 500, 7), window(0, 0), window(200, 300, 5)], start: 100)
@@ -16,4 +18,13 @@ test "the last second of a window or a shift counts, and the next doesn't" {
 test "a stop that's repeated or doesn't exist makes no round" {
   job = along_a_road([window(0, 500), window(0, 500)])
   for order in [[1, 1], [1, 0], [1, 3], [1, -1]] { expect Round.of(job, order) is none }
+}
+
+type Count = Int where 0 <= it <= 4
+
+test "an order makes a round just when the model can drive it" (seed: u32, count: Count) {
+  job = scrambled(seed, 6)
+  var rng = random.new(seed)
+  order = rng.sample([1, 2, 3, 4, 5, 6], count)
+  expect Round.of(job, order)?.seconds == model.drive(job, order)
 }

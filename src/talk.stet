@@ -4,6 +4,7 @@ import tasks
 import server/listener
 import ./protocol { Done, Farewell, Goodbye, Refused, Reply, max_line_size }
 import ./round { Round }
+import ./route { Route }
 
 pub const options: listener.Options = listener.Options {
   shutdown_timeout: 4s,
@@ -24,11 +25,7 @@ pub fn handle_connection(edit connection: listener.Connection) {
       continue
     }
 
-    var round = Round.of(plan.job, []) else panic("a van can always stay at the depot")
-    for stop in 1..=plan.job.stops.size {
-      if Round.of(plan.job, round.order + [stop]) is some(longer) { round = longer }
-    }
-
+    round = Round.of(plan.job, Route.new(plan.job).order()) else panic("a route keeps its windows")
     connection.send(Reply.done(Done { call: plan.call, round }).line())
   }
 }

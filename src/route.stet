@@ -1,0 +1,95 @@
+// The search's working copy of a round, and the changes that it can make. Each change keeps every
+// window, or else isn't made.
+import ./job { Job, depot }
+import ./stretch { Stretch }
+
+pub type Route {
+  places: List<Int>,     // the stops in order, with the depot at both ends
+  heads: List<Stretch>,  // heads[i] covers places[..=i]
+  tails: List<Stretch>,  // tails[i] covers places[i..]
+  pub readonly unplaced: List<Int>,
+}
+
+// What the search keeps low. A late window often fixes when the van gets back, whatever comes
+// before it. So less work breaks the tie, and that makes room for later changes.
+pub data Cost is Ordered { back_at: Int, busy: Int }
+
+// A position in `places` that a change involves, and what the route would cost afterward.
+data Choice { at: Int, cost: Cost }
+
+// Builds a first route, trying the stops whose windows close soonest first.
+pub fn Route.new(job: Job) -> Route {
+  unplaced = List.filled_by(job.stops.size, i => i + 1).sorted_by(stop => job.stop(stop).closes)
+  var route = Route { places: [depot, depot], heads: [], tails: [], unplaced }
+  route.measure(job)
+  route.fill(job)
+  route
+}
+
+pub fn Route.order(self) -> [Int] { @places[1..@places.size - 1] }
+
+pub fn Route.cost(self) -> Cost { cost_of(@tails[0]) }
+
+fn cost_of(whole: Stretch) -> Cost { Cost { back_at: whole.earliest_end, busy: whole.busy } }
+
+// Works out `heads` and `tails` again after `places` has changed.
+fn Route.measure(edit self, job: Job) {
+  last = @places.size - 1
+  @heads = List.filled(last + 1, stretch.leaving_depot(job))
+  @tails = List.filled(last + 1, stretch.back_at_depot(job))
+  for at in 1..last { @heads[at] = joined(job, @heads[at - 1], @visit(job, at)) }
+  for at in reverse 1..last { @tails[at] = joined(job, @visit(job, at), @tails[at + 1]) }
+
+  @tails[0] = joined(job, @heads[0], @tails[1])
+  @heads[last] = @tails[0]
+}
+
+inline fn joined(job: Job, first: Stretch, second: Stretch) -> Stretch {
+  first.then(job, second) else panic("every change keeps the windows")
+}
+
+inline fn Route.visit(self, job: Job, at: Int) -> Stretch { stretch.visiting(job, @places[at]) }
+
+// Returns the cheaper of `best` and the route that these three parts make.
+inline fn cheaper(
+  job: Job,
+  best: Choice?,
+  at: Int,
+  head: Stretch,
+  middle: Stretch,
+  tail: Stretch,
+) -> Choice? {
+  front = head.then(job, middle) else return best
+  cost = cost_of(front.then(job, tail) else return best)
+  if best is some(choice) and choice.cost <= cost { best } else { Choice { at, cost } }
+}
+
+fn Route.cheapest_slot(self, job: Job, stop: Int) -> Choice? {
+  visit = stretch.visiting(job, stop)
+  var best: Choice? = none
+  for at in 1..@places.size {
+    if @heads[at - 1].earliest_end > visit.latest_start { break }
+    if @tails[at].latest_start < visit.earliest_end { continue }
+    best = cheaper(job, best, at, @heads[at - 1], visit, @tails[at])
+  }
+
+  best
+}
+
+// Slots in unplaced stops, in their order, until none fits. A detour can be quicker than the direct
+// way, so a stop that didn't fit is tried again once another has gone in.
+pub fn Route.fill(edit self, job: Job) {
+  loop {
+    waiting = replace(edit @unplaced, [])
+    for stop in waiting {
+      if @cheapest_slot(job, stop) is some(slot) {
+        @places.insert(slot.at, stop)
+        @measure(job)
+      } else {
+        @unplaced.push(stop)
+      }
+    }
+
+    if @unplaced.size == waiting.size { return }
+  }
+}
