@@ -3,6 +3,8 @@
 import ./job { Job, depot }
 import ./stretch { Stretch }
 
+const longest_move = 3  // Up to this many stops in a row are moved together.
+
 pub type Route {
   places: List<Int>,     // the stops in order, with the depot at both ends
   heads: List<Stretch>,  // heads[i] covers places[..=i]
@@ -92,4 +94,71 @@ pub fn Route.fill(edit self, job: Job) {
 
     if @unplaced.size == waiting.size { return }
   }
+}
+
+// Makes each change that lowers the cost and begins at this stop or just after it. It does nothing
+// for a stop that's unplaced.
+pub fn Route.improve_around(edit self, job: Job, stop: Int) {
+  for length in 1..=longest_move { @move_run(job, @places.find(stop) else return, length) }
+  for offset in 0..=1 {
+    @reverse_from(job, (@places.find(stop) else return) + offset)
+  }
+}
+
+// Moves the `length` stops that begin at `from` to the best place for them, if that's cheaper.
+fn Route.move_run(edit self, job: Job, from: Int, length: Int) {
+  end = from + length
+  if end >= @places.size { return }
+
+  var run = @visit(job, from)
+  for at in from + 1..end { run = joined(job, run, @visit(job, at)) }
+
+  var best: Choice? = none, head = @heads[from - 1], tail = @tails[end]
+  for at in end..@places.size - 1 {
+    head = head.then(job, @visit(job, at)) else break
+    if head.earliest_end > run.latest_start { break }
+    best = cheaper(job, best, at, head, run, @tails[at + 1])
+  }
+
+  for at in reverse 1..from {
+    tail = @visit(job, at).then(job, tail) else break
+    if tail.latest_start < run.earliest_end { break }
+    best = cheaper(job, best, at, @heads[at - 1], run, tail)
+  }
+
+  passed = @gain(best) else return
+  if passed < from {
+    swap_parts(edit @places[passed..end], from - passed)
+  } else {
+    swap_parts(edit @places[from..passed + 1], length)
+  }
+
+  @measure(job)
+}
+
+// Puts the first `count` items after the others.
+fn swap_parts(edit items: [Int], count: Int) {
+  items[..count].reverse()
+  items[count..].reverse()
+  items.reverse()
+}
+
+// Reverses the best stretch that begins at `from`, if that's cheaper.
+fn Route.reverse_from(edit self, job: Job, from: Int) {
+  if from >= @places.size - 1 { return }
+
+  var best: Choice? = none, reversed = @visit(job, from)
+  for at in from + 1..@places.size - 1 {
+    reversed = @visit(job, at).then(job, reversed) else break
+    best = cheaper(job, best, at, @heads[from - 1], reversed, @tails[at + 1])
+  }
+
+  last = @gain(best) else return
+  @places[from..last + 1].reverse()
+  @measure(job)
+}
+
+// Returns the choice's position if it's cheaper than the route as it stands.
+fn Route.gain(self, choice: Choice?) -> Int? {
+  if choice is some(found) and found.cost < @cost() { found.at } else { none }
 }

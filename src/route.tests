@@ -29,3 +29,58 @@ test "a first route is on time, and has no room for another stop" (seed: u32, co
   expect_sound(job, route)
   expect not model.has_room(job, route.order())
 }
+
+fn route_of(job: Job, order: [Int]) -> Route {
+  var route = Route { places: [depot] + order + [depot], heads: [], tails: [], unplaced: [] }
+  route.measure(job)
+  route
+}
+
+test "a stop moves earlier or later, and a stretch is reversed" {
+  job = along_a_road(List.filled(5, window(0, 1000)))
+
+  var route = route_of(job, [1, 3, 2, 4, 5])
+  route.move_run(job, 2, 1)
+  expect route.order() == [1, 2, 3, 4, 5]
+
+  route = route_of(job, [3, 4, 1, 2, 5])
+  route.move_run(job, 3, 2)
+  expect route.order() == [1, 2, 3, 4, 5]
+
+  route = route_of(job, [1, 4, 3, 2, 5])
+  route.reverse_from(job, 2)
+  expect route.order() == [1, 2, 3, 4, 5]
+}
+
+// The soonest that the van gets back by any of these orders.
+fn quickest(job: Job, orders: [List<Int>]) -> Int? {
+  orders.filter_map(order => model.drive(job, order)).min()
+}
+
+test "a move or a reversal is the best of its kind" (seed: u32, count: Count) {
+  job = scrambled(seed, count)
+  first = Route.new(job)
+  order = first.order()
+  for from in 0..order.size {
+    for length in 1..=min(longest_move, order.size - from) {
+      var moved = copy first
+      moved.move_run(job, from + 1, length)
+      expect_sound(job, moved)
+
+      rest = order[..from] + order[from + length..]
+      moves =
+        List.filled_by(rest.size + 1, at => rest[..at] + order[from..from + length] + rest[at..])
+      expect model.drive(job, moved.order()) == quickest(job, moves)
+    }
+
+    var turned = copy first
+    turned.reverse_from(job, from + 1)
+    expect_sound(job, turned)
+
+    turns = List.filled_by(order.size - from, i => {
+      order[..from] + order[from..from + i + 1].reversed() + order[from + i + 1..]
+    })
+
+    expect model.drive(job, turned.order()) == quickest(job, turns)
+  }
+}

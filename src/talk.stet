@@ -25,7 +25,11 @@ pub fn handle_connection(edit connection: listener.Connection) {
       continue
     }
 
-    round = Round.of(plan.job, Route.new(plan.job).order()) else panic("a route keeps its windows")
+    var route = Route.new(plan.job)
+    for stop in 1..=plan.job.stops.size { route.improve_around(plan.job, stop) }
+    route.fill(plan.job)
+
+    round = Round.of(plan.job, route.order()) else panic("a route keeps its windows")
     connection.send(Reply.done(Done { call: plan.call, round }).line())
   }
 }
