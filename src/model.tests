@@ -28,3 +28,14 @@ pub fn has_room(job: Job, order: [Int]) -> Bool {
 
   false
 }
+
+// Tries every order that begins with `prefix`. Returns the least (stops left out, time taken).
+pub fn optimum(job: Job, prefix: [Int] = []) -> (Int, Int)? {
+  var scores = List<(Int, Int)>()
+  if drive(job, prefix) is some(time) { scores.push((job.stops.size - prefix.size, time)) }
+  for stop in 1..=job.stops.size {
+    if not prefix.has(stop) and optimum(job, prefix + [stop]) is some(score) { scores.push(score) }
+  }
+
+  scores.min()
+}

@@ -1,5 +1,6 @@
 // The search's working copy of a round, and the changes that it can make. Each change keeps every
 // window, or else isn't made.
+import random
 import ./job { Job, depot }
 import ./stretch { Stretch }
 
@@ -161,4 +162,37 @@ fn Route.reverse_from(edit self, job: Job, from: Int) {
 // Returns the choice's position if it's cheaper than the route as it stands.
 fn Route.gain(self, choice: Choice?) -> Int? {
   if choice is some(found) and found.cost < @cost() { found.at } else { none }
+}
+
+// Takes out the `length` stops that begin at index `from` of `order`. It leaves them in if the van
+// would be late without them, as it can be when they're a short cut.
+pub fn Route.take_out(edit self, job: Job, from: Int, length: Int) {
+  if @heads[from].then(job, @tails[from + length + 1]) is none { return }
+
+  @unplaced.extend(@places[from + 1..from + length + 1])
+  @places.remove_range(from + 1, from + length + 1)
+  @measure(job)
+}
+
+// Fills the route in a random order, or else roughly with the cheapest stops first. The first finds
+// room for awkward stops, and the second serves more of them when they can't all fit.
+pub fn Route.refill(edit self, job: Job, edit rng: random.Rng) {
+  rng.shuffle(edit @unplaced)
+  if rng.chance(0.5) {
+    var ranked = List<(F64, Int)>()
+    for stop in @unplaced {
+      slot = @cheapest_slot(job, stop)
+      extra = if slot is some(found) {
+        F64(found.cost.busy - @cost().busy)
+      } else {
+        F64.max_value()
+      }
+
+      ranked.push((extra * (0.5 + 0.5 * rng.float()), stop))
+    }
+
+    @unplaced = ranked.sorted_by(((extra, _)) => extra).map(((_, stop)) => stop)
+  }
+
+  @fill(job)
 }

@@ -31,3 +31,26 @@ pub fn scrambled(seed: u32, count: Size) -> Job {
   start = rng.below(4)
   Job { start: Seconds(start), end: Seconds(start + day + rng.below(20)), stops, travel }
 }
+
+// Stops on a grid of streets. Their windows are `width` long and lie around a hidden round, so they
+// can all be served, unless `squeeze` is over 1 and packs the windows that many times closer.
+pub fn town(seed: u32, count: Size, width: Size, squeeze: Int = 1) -> Job {
+  var rng = random.new(seed)
+  corners = List.filled_by(count + 1, _ => (rng.below(600), rng.below(600)))
+  travel = corners.map(a => corners.map(b => Seconds((a.0 - b.0).abs() + (a.1 - b.1).abs())))
+
+  // The hidden round always goes to one of the two nearest stops, which leaves little slack.
+  var left = List.filled_by(count, i => i + 1), stops = List.filled(count, window(0, 0))
+  var now = 0, here = 0
+  while not left.is_empty() {
+    left.sort_by(other => travel[here][other])
+    stop = left.remove(rng.below(min(2, left.size)))
+    now += travel[here][stop]
+    closes = now / squeeze + rng.below(width + 1)
+    stops[stop - 1] = window(Seconds(max(closes - width, 0)), Seconds(closes), service: 60)
+    now += 60
+    here = stop
+  }
+
+  Job { start: 0, stops, travel }
+}

@@ -4,7 +4,7 @@ import tasks
 import server/listener
 import ./protocol { Done, Farewell, Goodbye, Refused, Reply, max_line_size }
 import ./round { Round }
-import ./route { Route }
+import ./search { Search }
 
 pub const options: listener.Options = listener.Options {
   shutdown_timeout: 4s,
@@ -25,11 +25,10 @@ pub fn handle_connection(edit connection: listener.Connection) {
       continue
     }
 
-    var route = Route.new(plan.job)
-    for stop in 1..=plan.job.stops.size { route.improve_around(plan.job, stop) }
-    route.fill(plan.job)
-
-    round = Round.of(plan.job, route.order()) else panic("a route keeps its windows")
+    var search = Search.new(plan.job)
+    order = copy search.order()
+    best = search.run_slice(plan.job).last() else order
+    round = Round.of(plan.job, best) else panic("a route keeps its windows")
     connection.send(Reply.done(Done { call: plan.call, round }).line())
   }
 }

@@ -1,0 +1,93 @@
+// Looks for better and better routes for one job, a slice of work at a time. Moves and reversals
+// alone soon get stuck, so each step first takes a few stops out and puts them back elsewhere.
+import random
+import ./job { Job }
+import ./route { Route }
+
+const longest_cut = 10
+const patience = 20  // The fruitless steps, for each pair of stops, after which a search gives up.
+const cooling_steps_per_stop = 30
+
+// Work is counted and not timed, so that it's repeatable. A unit is about one slot tried for a
+// stop.
+const slice_effort = 400_000
+
+pub type Search {
+  current: Route,  // where the next step starts, which may be worse than the best so far
+  best: Rank,
+  rng: random.Rng,
+  steps: Int = 0,
+  fruitless_steps: Int = 0,
+}
+
+// What the caller cares about. Less is better.
+data Rank is Ordered { unplaced: Int, back_at: Int }
+
+fn rank(route: Route) -> Rank {
+  Rank { unplaced: route.unplaced.size, back_at: route.cost().back_at }
+}
+
+// The seed is fixed, so a job always gets the same rounds in the same order.
+pub fn Search.new(job: Job) -> Search {
+  first = Route.new(job)
+  Search { current: first, best: rank(first), rng: random.new(0) }
+}
+
+pub fn Search.order(self) -> [Int] { @current.order() }
+
+// Searches for a millisecond or two. Returns each order that beat all those before it.
+pub fn Search.run_slice(edit self, job: Job) -> List<List<Int>> {
+  var found = List<List<Int>>(), effort = 0
+  while effort < slice_effort and not @is_exhausted(job) {
+    effort += (@current.order().size + 10) * (@current.unplaced.size + 40)
+    trial = @shaken(job)
+    @steps += 1
+    @fruitless_steps += 1
+    if rank(trial) < @best {
+      @best = rank(trial)
+      @fruitless_steps = 0
+      found.push(trial.order())
+    }
+
+    if @moves_on_to(job, trial) { @current = trial }
+  }
+
+  found
+}
+
+// Whether it has gone so long without a better round that more time would be wasted.
+pub fn Search.is_exhausted(self, job: Job) -> Bool {
+  @fruitless_steps >= patience * job.stops.size * job.stops.size
+}
+
+// Returns a copy of the current route with up to three stretches cut out, put back and polished.
+fn Search.shaken(edit self, job: Job) -> Route {
+  var trial = copy @current, touched = List<Int>()
+  for _ in 0..=@rng.below(3) {
+    size = trial.order().size
+    if size == 0 { break }
+    length = @rng.between(1, min(size, @rng.between(1, longest_cut)))
+    from = @rng.between(0, size - length)
+    touched.push(trial.order()[from])
+    trial.take_out(job, from, length)
+  }
+
+  trial.refill(job, edit @rng)
+  for stop in touched { trial.improve_around(job, stop) }
+  trial.fill(job)
+  trial
+}
+
+// Simulated annealing: a trial may be worse by up to the time that an average stop takes. That
+// allowance shrinks to nothing and then starts again, since the call may be accepted at any moment.
+fn Search.moves_on_to(edit self, job: Job, trial: Route) -> Bool {
+  if trial.unplaced.size != @current.unplaced.size {
+    return trial.unplaced.size < @current.unplaced.size
+  }
+
+  (was, now) = (@current.cost(), trial.cost())
+  loss = now.back_at - was.back_at + now.busy - was.busy
+  cycle = cooling_steps_per_stop * job.stops.size
+  heat = 1.0 - F64(@steps % cycle) / F64(cycle)
+  F64(loss) <= heat * @rng.float() * F64(was.busy) / F64(trial.order().size + 1)
+}

@@ -1,0 +1,48 @@
+import ./model
+import ./samples { scrambled, town }
+
+// Returns the first order and each one that's found in this many slices.
+fn orders_found(job: Job, slices: Int) -> List<List<Int>> {
+  var search = Search.new(job), orders: List<List<Int>> = []
+  orders.push(search.order())
+  for _ in 0..slices { orders.append(search.run_slice(job)) }
+  orders
+}
+
+fn score(job: Job, order: [Int]) -> (Int, Int) {
+  (job.stops.size - order.size, model.drive(job, order) else panic("the van is late"))
+}
+
+type Count = Int where 0 <= it <= 10
+
+test "each order is on time, beats the last, and has no room for more" (seed: u32, count: Count) {
+  job = scrambled(seed, count)
+  orders = orders_found(job, 1)
+  for i, order in orders {
+    expect Set.of(order).size == order.size and not model.has_room(job, order)
+    expect i == 0 or score(job, order) < score(job, orders[i - 1])
+  }
+}
+
+test "a small town gets the best round that there is" {
+  for seed in 0..20 {
+    for (width, squeeze) in [(300, 1), (1500, 1), (1000, 3), (9000, 1)] {
+      job = town(u32(seed), 6, width, squeeze)
+      expect score(job, orders_found(job, 10).last() else []) == model.optimum(job)
+    }
+  }
+}
+
+test "it finds room for stops that the first round left out" {
+  job = town(each(1, 2, 3), 60, 1500)
+  orders = orders_found(job, 20)
+  expect orders[0].size < 60
+  expect orders.last()?.size == 60
+}
+
+test "a small search soon gives up" {
+  job = town(1, each(0, 1, 5), 1000)
+  var search = Search.new(job)
+  for _ in 0..3 { _ = search.run_slice(job) }
+  expect search.is_exhausted(job)
+}
