@@ -1,5 +1,12 @@
 // These tests run the real main on a simulated network and clock.
-import server/scenarios { checkpoint, send_sigterm, write_bytes }
+import json
+import server/scenarios { checkpoint, send_sigterm, write_bytes, write_bytes_until }
+import ./job { Job }
+import ./model
+import ./protocol { Done, Reply }
+import ./round { Round }
+import ./samples { town }
+import ./search { Search }
 
 with scenarios
 
@@ -18,13 +25,97 @@ const small_job = `{"start":0,"stops":[{"opens":0,"closes":50},{"opens":0,"close
 
 const small_round = `{"order":[1],"times":[10],"unplaced":[2],"seconds":20}`
 
-fn plan(call: Str, job: Str = small_job) -> Text {
-  `{"type":"plan","call":"` + call + `","job":` + job + "}\n"
+fn plan(call: Str, job: Str = small_job, deadline_ms: Int = 0) -> Text {
+  `{"type":"plan","call":"` + call + `","deadline_ms":` + "{deadline_ms}" + `,"job":` + job + "}\n"
 }
 
-test "a plan is answered with a round" {
+// Sends text, and returns the replies that arrive until `calls` calls are done.
+fn replies_until_done(connection: Str, text: Str, calls: Int = 1) -> List<Reply> {
+  received = write_bytes_until(connection, text, 20s, so_far => {
+    so_far.bytes().utf8_lossy().count(`"type":"done"`) == calls and so_far.bytes().ends_with("\n")
+  })
+
+  received.bytes().utf8_lossy().lines().map(line => json.decode_strict<Reply>(line))
+}
+
+// Checks all that one call was sent, and returns its last message.
+fn expect_whole_call(replies: [Reply], id: Str, job: Job) -> Done {
+  var rounds = List<Round>(), ends = List<Done>()
+  for reply in replies {
+    if reply is :done(done) and done.call == id { ends.push(done) }
+    if reply is :update(update) and update.call == id {
+      round = update.round
+      expect ends.is_empty() and update.number == rounds.size + 1
+      expect (round.order + round.unplaced).sorted() == List.filled_by(job.stops.size, i => i + 1)
+      expect model.drive(job, round.order) == round.seconds
+      expect not model.has_room(job, round.order)
+      if rounds.last() is some(last) {
+        expect (round.unplaced.size, round.seconds) < (last.unplaced.size, last.seconds)
+      }
+
+      rounds.push(round)
+    }
+  }
+
+  expect ends.size == 1
+  expect ends[0].round == rounds.last() and ends[0].number == rounds.size
+  ends[0]
+}
+
+test "a first round comes at once, and the call ends at its deadline" {
   with_server(() => {
-    expect send("ann", plan("a")) == `{"type":"done","call":"a","round":` + small_round + "}\n"
+    expect send("ann", plan("a", deadline_ms: 1500))
+      == `{"type":"update","call":"a","number":1,"round":` + small_round + "}\n"
+    expect send("ann", "") == ""
+    expect send("ann", "")
+      == `{"type":"done","call":"a","reason":"deadline","number":1,"round":` + small_round + "}\n"
+  })
+}
+
+// How many rounds the search finds when it's left to itself. A first round may already be the best.
+fn rounds_to_be_found(job: Job) -> Int {
+  var search = Search.new(job), count = 1
+  while not search.is_exhausted(job) { count += search.run_slice(job).size }
+  count
+}
+
+test "twenty vans on one connection each get every better round, and then the best" {
+  jobs = List.filled_by(20, van => town(u32(van), 10, 1500, squeeze: 2))
+  with_server(() => {
+    requests = List.filled_by(20, van => plan("van {van}", json.encode(jobs[van]), 3000))
+    replies = replies_until_done("ann", requests.join(""), calls: 20)
+    expect replies.size > 3 * 20
+    for van, job in jobs {
+      done = expect_whole_call(replies, "van {van}", job)
+      expect done.reason == :deadline and done.number == rounds_to_be_found(job)
+    }
+  })
+}
+
+test "a call with no time, or no stops, still gets a round" {
+  job = town(1, each(0, 30), 1500)
+  with_server(() => {
+    expect expect_whole_call(
+      replies_until_done("ann", plan("a", json.encode(job))),
+      "a",
+      job,
+    ).number == 1
+  })
+}
+
+test "half a request doesn't hold up another call's deadline" {
+  with_server(() => {
+    second = plan("b")
+    expect replies_until_done("ann", plan("a", deadline_ms: 500) + second[..40]).size == 2
+    expect send("ann", second[40..]).contains(`"done","call":"b"`)
+  })
+}
+
+test "a name can't be used again until its call has ended" {
+  with_server(() => {
+    replies = replies_until_done("ann", plan("a", deadline_ms: 500) + plan("a"))
+    expect replies.size == 3 and replies[1] is :refused(refused) and refused.reason == :call_in_use
+    expect send("ann", plan("a")).contains(small_round)
   })
 }
 

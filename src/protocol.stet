@@ -9,20 +9,25 @@ pub const max_line_size = 4 << 20
 // The caller's name for a call.
 pub type CallId = Text where 1 <= it.size <= 200
 
+// How long the caller can wait, from when the server reads her request.
+pub type DeadlineMs = Int where 0 <= it <= 300_000
+
 pub type Request = plan(Plan)
-pub data Plan { call: CallId, job: Job }
+pub data Plan { call: CallId, deadline_ms: DeadlineMs, job: Job }
 pub Request is Json { tag = :member("type") }
 
-pub type Reply = done(Done) | refused(Refused) | goodbye(Goodbye)
-pub data Done { call: CallId, round: Round }
+pub type Reply = update(Update) | done(Done) | refused(Refused) | goodbye(Goodbye)
+pub data Update { call: CallId, number: Int, round: Round }
+pub data Done { call: CallId, reason: Ending, number: Int, round: Round }
 pub data Refused { call: CallId, reason: Refusal, detail: Text? = none }
 pub data Goodbye { reason: Farewell }
 pub Reply is Json { tag = :member("type") }
 
-pub type Refusal = invalid
+pub type Ending = deadline
+pub type Refusal = invalid | call_in_use
 
 // Why the server is closing a connection.
-pub type Farewell = bad_line | line_too_long | full
+pub type Farewell = bad_line | line_too_long | full | idle
 
 // A line that isn't a request. If it names a call, just that request is refused.
 pub data BadLine { call: CallId?, detail: Text }

@@ -41,6 +41,11 @@ pub spec fn Round.is_sound(self, job: Job) -> Bool {
   @lists_each_stop_once(job) and @is_on_time(job)
 }
 
+// It serves more stops, or the same number in less time.
+pub spec fn Round.beats(self, other: Round) -> Bool {
+  @order.size > other.order.size or (@order.size == other.order.size and @seconds < other.seconds)
+}
+
 // Returns the round that serves these stops in this order, or none if it would break a rule.
 pub fn Round.of(job: Job, order: [Int]) -> Round? {
   claim if result is some(round) { round.order == order and round.is_sound(job) }

@@ -1,10 +1,15 @@
-// Handles one connection: it reads each request, and sends the replies.
+// Handles one connection. A single loop reads its requests, runs its searches and sends its
+// replies, so a call's messages can't overtake each other.
+import cores
 import net
 import tasks
 import server/listener
-import ./protocol { Done, Farewell, Goodbye, Refused, Reply, max_line_size }
-import ./round { Round }
-import ./search { Search }
+import ./desk { Desk }
+import ./lines { Lines }
+import ./protocol { CallId, Farewell, Goodbye, Refused, Reply }
+
+// A dispatcher may send all of her vans before she reads anything. This is twenty of the largest.
+const max_unread_input = 20 * protocol.max_line_size
 
 pub const options: listener.Options = listener.Options {
   shutdown_timeout: 4s,
@@ -13,24 +18,50 @@ pub const options: listener.Options = listener.Options {
   limits: tasks.Limits { cpu: :per_slice(10s), memory: 512 << 20 },
 }
 
-pub fn handle_connection(edit connection: listener.Connection) {
+pub fn handle_connection(edit connection: listener.Connection) fails listener.EndReason {
+  var desk = Desk.new(), input = Lines.new()
   loop {
-    connection.mark_idle()
-    :plan(plan) = protocol.parse_request(
-      connection.read_line(max_line_size)
-    ) catch protocol.BadLine(bad) {
-      // The client may be speaking some other protocol.
-      call = bad.call else return connection.send(goodbye(:bad_line))
-      connection.send(Reply.refused(Refused { call, reason: :invalid, detail: bad.detail }).line())
-      continue
-    }
+    send(edit connection, desk.end_overdue(Clock.monotonic()))
+    if desk.is_empty() { connection.mark_idle() }
 
-    var search = Search.new(plan.job)
-    order = copy search.order()
-    best = search.run_slice(plan.job).last() else order
-    round = Round.of(plan.job, best) else panic("a route keeps its windows")
-    connection.send(Reply.done(Done { call: plan.call, round }).line())
+    if input.next(edit connection) is some(line) {
+      // The client may be speaking some other protocol.
+      reply = answer(edit desk, line) else return connection.send(goodbye(:bad_line))
+      send(edit connection, [reply])
+    } else if desk.next_deadline() is some(deadline) {
+      next = desk.next_to_search()
+      wait = if next is none { deadline - Clock.monotonic() } else { 0s }
+      if not lines.wait_for_input(edit connection, wait) and next is some(id) {
+        send(edit connection, search(edit desk, id, deadline))
+      }
+    } else if not lines.wait_for_input(edit connection, options.idle_timeout) {
+      fail :idle
+    }
   }
+}
+
+// Returns none for a line that isn't a request and names no call.
+fn answer(edit desk: Desk, line: [u8]) -> Reply? {
+  now = Clock.monotonic()
+  request = protocol.parse_request(line) catch bad {
+    return :refused(Refused { call: try bad.call, reason: :invalid, detail: bad.detail })
+  }
+
+  match take request {
+    :plan(plan) => desk.plan(plan, now)
+  }
+}
+
+// Runs a slice of a search on a helper thread, but never waits for it past a call's deadline.
+fn search(edit desk: Desk, id: CallId, deadline: MonotonicTime) -> List<Reply> {
+  progress =
+    tasks.limit_waits(deadline - Clock.monotonic(), () => cores.compute(() => desk.search(id)))
+  desk.record(progress else return [])
+}
+
+fn send(edit connection: listener.Connection, replies: [Reply]) {
+  if replies.is_empty() { return }
+  connection.send_while_reading(replies.map(reply => reply.line()).join(""), max_unread_input)
 }
 
 fn goodbye(reason: Farewell) -> Text { Reply.goodbye(Goodbye { reason }).line() }
@@ -40,6 +71,7 @@ pub fn send_goodbye(socket: net.Conn, reason: listener.EndReason) {
   match reason {
     :full => _ = Net.write(socket, goodbye(:full))
     :too_long => _ = Net.write(socket, goodbye(:line_too_long))
-    :draining | :idle | :stopped(_) | :closed | :aborted => {}
+    :idle => _ = Net.write(socket, goodbye(:idle))
+    :draining | :stopped(_) | :closed | :aborted => {}
   }
 }

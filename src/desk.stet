@@ -1,0 +1,69 @@
+// The open calls of one connection. Nothing here waits or reads the clock, and each change returns
+// the replies to send.
+import ./call { Call }
+import ./protocol { CallId, Ending, Plan, Refusal, Refused, Reply }
+import ./search { Search }
+
+pub type Desk { open: List<Open> = [] }
+
+data Open { call: Call, search: Search }
+
+pub fn Desk.new() -> Desk { Desk {} }
+
+pub fn Desk.is_empty(self) -> Bool { @open.is_empty() }
+
+fn Desk.position(self, id: CallId) -> Int? { @open.find_where(open => open.call.id == id) }
+
+fn refusal(call: CallId, reason: Refusal) -> Reply { :refused(Refused { call, reason }) }
+
+// Opens a call, and returns its first round.
+pub fn Desk.plan(edit self, take plan: Plan, now: MonotonicTime) -> Reply {
+  if @position(plan.call) is not none { return refusal(plan.call, :call_in_use) }
+
+  Plan { call: id, deadline_ms, job } = take plan
+  search = Search.new(job)
+  call = Call.new(id, job, now + Duration.from_ms(deadline_ms), search.order())
+  first = call.latest_update()
+  @open.push(Open { call, search })
+  :update(first)
+}
+
+pub fn Desk.next_deadline(self) -> MonotonicTime? { @open.map(open => open.call.deadline).min() }
+
+pub fn Desk.end_overdue(edit self, now: MonotonicTime) -> List<Reply> {
+  replies = @open
+    .filter(open => open.call.deadline <= now)
+    .map(open => Reply.done(open.call.last_word(:deadline)))
+  @open.retain(open => open.call.deadline > now)
+  replies
+}
+
+// Returns the call whose search should run next, if any is worth running.
+pub fn Desk.next_to_search(self) -> CallId? {
+  @open.first_where(open => not open.search.is_exhausted(open.call.job.value))?.call.id
+}
+
+// A slice of one call's search. It's worked out on a copy, so it can be dropped at a deadline.
+pub type Progress { id: CallId, search: Search, found: List<List<Int>> }
+
+pub fn Desk.search(self, id: CallId) -> Progress {
+  open = @open[@position(id) else panic("only an open call is searched")]
+  var search = copy open.search
+  found = search.run_slice(open.call.job.value)
+  Progress { id, search, found }
+}
+
+// Keeps a slice's work, and returns an update for each better round in it.
+pub fn Desk.record(edit self, take progress: Progress) -> List<Reply> {
+  Progress { id, search, found } = take progress
+  var open = @open.remove(@position(id) else panic("no call ends during its own slice"))
+  open.search = search
+
+  var replies = List<Reply>()
+  for order in found {
+    if open.call.offer(order) is some(update) { replies.push(:update(update)) }
+  }
+
+  @open.push(open)
+  replies
+}

@@ -1,0 +1,31 @@
+// Reads lines without waiting for the end of one, so that the open calls carry on while a large
+// request is arriving.
+import tasks
+import server/listener
+import ./protocol { max_line_size }
+
+const never_woken = tasks.Notify.new()
+
+// The first `scanned` bytes of the connection's buffer are known to have no newline.
+pub type Lines { scanned: Size = 0 }
+
+pub fn Lines.new() -> Lines { Lines {} }
+
+// Takes the next line, if all of it has arrived.
+pub fn Lines.next(edit self, edit connection: listener.Connection) -> List<u8>?
+    fails listener.EndReason {
+  buffered = connection.buffered()
+  @scanned += buffered[@scanned..].find_or_end('\n')
+  if @scanned > max_line_size { fail :too_long }
+  if @scanned == buffered.size { return none }
+
+  line = copy buffered[..@scanned]
+  connection.skip(@scanned + 1)
+  @scanned = 0
+  line
+}
+
+// Returns whether there's more input to look at, after waiting at most this long for some.
+pub fn wait_for_input(edit connection: listener.Connection, timeout: Duration) -> Bool {
+  connection.wait_for_more_input_or(never_woken, timeout, () => false) is :input
+}
