@@ -28,6 +28,12 @@ pub fn Desk.plan(edit self, take plan: Plan, now: MonotonicTime) -> Reply {
   :update(first)
 }
 
+// Ends a call early, with its best round.
+pub fn Desk.accept(edit self, id: CallId) -> Reply {
+  at = @position(id) else return refusal(id, :no_such_call)
+  :done(@open.remove(at).call.last_word(:accepted))
+}
+
 pub fn Desk.next_deadline(self) -> MonotonicTime? { @open.map(open => open.call.deadline).min() }
 
 pub fn Desk.end_overdue(edit self, now: MonotonicTime) -> List<Reply> {

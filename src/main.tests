@@ -1,5 +1,6 @@
 // These tests run the real main on a simulated network and clock.
 import json
+import tasks
 import server/scenarios { checkpoint, send_sigterm, write_bytes, write_bytes_until }
 import ./job { Job }
 import ./model
@@ -29,14 +30,18 @@ fn plan(call: Str, job: Str = small_job, deadline_ms: Int = 0) -> Text {
   `{"type":"plan","call":"` + call + `","deadline_ms":` + "{deadline_ms}" + `,"job":` + job + "}\n"
 }
 
+fn accept(call: Str) -> Text { `{"type":"accept","call":"` + call + `"}` + "\n" }
+
 // Sends text, and returns the replies that arrive until `calls` calls are done.
 fn replies_until_done(connection: Str, text: Str, calls: Int = 1) -> List<Reply> {
   received = write_bytes_until(connection, text, 20s, so_far => {
     so_far.bytes().utf8_lossy().count(`"type":"done"`) == calls and so_far.bytes().ends_with("\n")
   })
 
-  received.bytes().utf8_lossy().lines().map(line => json.decode_strict<Reply>(line))
+  decoded(received.bytes().utf8_lossy())
 }
+
+fn decoded(text: Str) -> List<Reply> { text.lines().map(line => json.decode_strict<Reply>(line)) }
 
 // Checks all that one call was sent, and returns its last message.
 fn expect_whole_call(replies: [Reply], id: Str, job: Job) -> Done {
@@ -116,6 +121,43 @@ test "a name can't be used again until its call has ended" {
     replies = replies_until_done("ann", plan("a", deadline_ms: 500) + plan("a"))
     expect replies.size == 3 and replies[1] is :refused(refused) and refused.reason == :call_in_use
     expect send("ann", plan("a")).contains(small_round)
+  })
+}
+
+test "accepting a call ends it at once, and leaves the others open" {
+  job = town(1, 10, 1500, squeeze: 2)
+  with_server(() => {
+    requests = plan("a", json.encode(job), 9000) + plan("b", json.encode(job), 9000)
+    var replies = decoded(send("ann", requests))
+    replies.append(decoded(send("ann", accept("b"))))
+    expect expect_whole_call(replies, "b", job).reason == :accepted
+
+    replies.append(replies_until_done("ann", ""))
+    expect expect_whole_call(replies, "a", job).reason == :deadline
+    _ = expect_whole_call(replies, "b", job)
+  })
+}
+
+test "a call that has ended can't be accepted, and nor can someone else's" {
+  unknown = `{"type":"refused","call":"a","reason":"no_such_call"}` + "\n"
+  with_server(() => {
+    _ = send("ann", plan("a", deadline_ms: 9000))
+    expect send("bob", accept("a")) == unknown
+    expect send("ann", accept("a")).contains(`"reason":"accepted"`)
+    expect send("ann", accept("a")) == unknown
+  })
+}
+
+// `simulate` runs this many times, with the server's tasks in a different order each time.
+test "dispatchers who use the same name at once each get their own rounds" {
+  jobs = List.filled_by(3, i => town(u32(i), 4 + i, 1500))
+  with_server(() => {
+    replies = simulate(only: [], () => tasks.map_index(3, i => {
+      request = plan("a", json.encode(jobs[i]), 200)
+      replies_until_done("client-{i}", if i == 0 { request + accept("a") } else { request })
+    }))
+
+    for i, job in jobs { _ = expect_whole_call(replies[i], "a", job) }
   })
 }
 

@@ -12,8 +12,9 @@ pub type CallId = Text where 1 <= it.size <= 200
 // How long the caller can wait, from when the server reads her request.
 pub type DeadlineMs = Int where 0 <= it <= 300_000
 
-pub type Request = plan(Plan)
+pub type Request = plan(Plan) | accept(Accept)
 pub data Plan { call: CallId, deadline_ms: DeadlineMs, job: Job }
+pub data Accept { call: CallId }
 pub Request is Json { tag = :member("type") }
 
 pub type Reply = update(Update) | done(Done) | refused(Refused) | goodbye(Goodbye)
@@ -23,8 +24,8 @@ pub data Refused { call: CallId, reason: Refusal, detail: Text? = none }
 pub data Goodbye { reason: Farewell }
 pub Reply is Json { tag = :member("type") }
 
-pub type Ending = deadline
-pub type Refusal = invalid | call_in_use
+pub type Ending = deadline | accepted
+pub type Refusal = invalid | call_in_use | no_such_call
 
 // Why the server is closing a connection.
 pub type Farewell = bad_line | line_too_long | full | idle

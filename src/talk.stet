@@ -49,6 +49,7 @@ fn answer(edit desk: Desk, line: [u8]) -> Reply? {
 
   match take request {
     :plan(plan) => desk.plan(plan, now)
+    :accept(accept) => desk.accept(accept.call)
   }
 }
 
