@@ -3,10 +3,13 @@
 import ./call { Call }
 import ./protocol { CallId, Ending, Plan, Refusal, Refused, Reply }
 import ./search { Search }
+import ./share { Share }
 
 pub type Desk { open: List<Open> = [] }
 
-data Open { call: Call, search: Search }
+data Open { call: Call, search: Search, share: Share }
+
+fn Open.is_searching(self) -> Bool { not @search.is_exhausted(@call.job.value) }
 
 pub fn Desk.new() -> Desk { Desk {} }
 
@@ -24,7 +27,9 @@ pub fn Desk.plan(edit self, take plan: Plan, now: MonotonicTime) -> Reply {
   search = Search.new(job)
   call = Call.new(id, job, now + Duration.from_ms(deadline_ms), search.order())
   first = call.latest_update()
-  @open.push(Open { call, search })
+  least_spent =
+    @open.filter_map(open => if open.is_searching() { open.share.spent } else { none }).min()
+  @open.push(Open { call, search, share: Share.new(least_spent else 0) })
   :update(first)
 }
 
@@ -44,9 +49,10 @@ pub fn Desk.end_overdue(edit self, now: MonotonicTime) -> List<Reply> {
   replies
 }
 
-// Returns the call whose search should run next, if any is worth running.
-pub fn Desk.next_to_search(self) -> CallId? {
-  @open.first_where(open => not open.search.is_exhausted(open.call.job.value))?.call.id
+// Returns up to `count` calls whose searches should run next.
+pub fn Desk.next_to_search(self, count: Size) -> List<CallId> {
+  searching = List.filled_by(@open.size, at => at).filter(at => @open[at].is_searching())
+  searching.sorted_by(at => @open[at].share.spent).first_items(count).map(at => @open[at].call.id)
 }
 
 // A slice of one call's search. It's worked out on a copy, so it can be dropped at a deadline.
@@ -62,7 +68,7 @@ pub fn Desk.search(self, id: CallId) -> Progress {
 // Keeps a slice's work, and returns an update for each better round in it.
 pub fn Desk.record(edit self, take progress: Progress) -> List<Reply> {
   Progress { id, search, found } = take progress
-  var open = @open.remove(@position(id) else panic("no call ends during its own slice"))
+  edit open = @open[@position(id) else panic("no call ends during its own slice")]
   open.search = search
 
   var replies = List<Reply>()
@@ -70,6 +76,6 @@ pub fn Desk.record(edit self, take progress: Progress) -> List<Reply> {
     if open.call.offer(order) is some(update) { replies.push(:update(update)) }
   }
 
-  @open.push(open)
+  open.share.charge_slice(has_improved: not replies.is_empty())
   replies
 }

@@ -29,10 +29,10 @@ pub fn handle_connection(edit connection: listener.Connection) fails listener.En
       reply = answer(edit desk, line) else return connection.send(goodbye(:bad_line))
       send(edit connection, [reply])
     } else if desk.next_deadline() is some(deadline) {
-      next = desk.next_to_search()
-      wait = if next is none { deadline - Clock.monotonic() } else { 0s }
-      if not lines.wait_for_input(edit connection, wait) and next is some(id) {
-        send(edit connection, search(edit desk, id, deadline))
+      next = desk.next_to_search(cores.count())
+      wait = if next.is_empty() { deadline - Clock.monotonic() } else { 0s }
+      if not lines.wait_for_input(edit connection, wait) {
+        send(edit connection, search(edit desk, next, deadline))
       }
     } else if not lines.wait_for_input(edit connection, options.idle_timeout) {
       fail :idle
@@ -53,11 +53,15 @@ fn answer(edit desk: Desk, line: [u8]) -> Reply? {
   }
 }
 
-// Runs a slice of a search on a helper thread, but never waits for it past a call's deadline.
-fn search(edit desk: Desk, id: CallId, deadline: MonotonicTime) -> List<Reply> {
-  progress =
-    tasks.limit_waits(deadline - Clock.monotonic(), () => cores.compute(() => desk.search(id)))
-  desk.record(progress else return [])
+// Runs a slice of each search on the helper threads, but never waits for them past a deadline.
+fn search(edit desk: Desk, ids: [CallId], deadline: MonotonicTime) -> List<Reply> {
+  slices = tasks.limit_waits(deadline - Clock.monotonic(), () => {
+    tasks.map(ids, id => cores.compute(() => desk.search(id)))
+  })
+
+  var replies = List<Reply>()
+  for slice in take slices { replies.append(desk.record(slice else continue)) }
+  replies
 }
 
 fn send(edit connection: listener.Connection, replies: [Reply]) {
