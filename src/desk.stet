@@ -49,6 +49,11 @@ pub fn Desk.end_overdue(edit self, now: MonotonicTime) -> List<Reply> {
   replies
 }
 
+// Ends every call, because the connection is about to close.
+pub fn Desk.end_all(edit self) -> List<Reply> {
+  replace(edit @open, []).map(open => Reply.done(open.call.last_word(:closing)))
+}
+
 // Returns up to `count` calls whose searches should run next.
 pub fn Desk.next_to_search(self, count: Size) -> List<CallId> {
   searching = List.filled_by(@open.size, at => at).filter(at => @open[at].is_searching())

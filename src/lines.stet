@@ -7,17 +7,17 @@ import ./protocol { max_line_size }
 const never_woken = tasks.Notify.new()
 
 // The first `scanned` bytes of the connection's buffer are known to have no newline.
-pub type Lines { scanned: Size = 0 }
+pub type Lines { scanned: Size = 0, pub readonly has_ended: Bool = false }
 
 pub fn Lines.new() -> Lines { Lines {} }
 
-// Takes the next line, if all of it has arrived.
+// Takes the next line, if all of it has arrived. The last one needs no newline.
 pub fn Lines.next(edit self, edit connection: listener.Connection) -> List<u8>?
     fails listener.EndReason {
   buffered = connection.buffered()
   @scanned += buffered[@scanned..].find_or_end('\n')
   if @scanned > max_line_size { fail :too_long }
-  if @scanned == buffered.size { return none }
+  if buffered.is_empty() or (@scanned == buffered.size and not @has_ended) { return none }
 
   line = copy buffered[..@scanned]
   connection.skip(@scanned + 1)
@@ -26,6 +26,16 @@ pub fn Lines.next(edit self, edit connection: listener.Connection) -> List<u8>?
 }
 
 // Returns whether there's more input to look at, after waiting at most this long for some.
-pub fn wait_for_input(edit connection: listener.Connection, timeout: Duration) -> Bool {
-  connection.wait_for_more_input_or(never_woken, timeout, () => false) is :input
+pub fn Lines.wait(edit self, edit connection: listener.Connection, timeout: Duration) -> Bool {
+  if @has_ended {
+    _ = connection.wait_for(never_woken, timeout, () => false)
+    return false
+  }
+
+  event = connection.wait_for_more_input_or(never_woken, timeout, () => false) catch :closed {
+    @has_ended = true  // She may only have closed her sending side, and still be listening.
+    return true
+  }
+
+  event is :input
 }

@@ -1,7 +1,7 @@
 // These tests run the real main on a simulated network and clock.
 import json
 import tasks
-import server/scenarios { checkpoint, send_sigterm, write_bytes, write_bytes_until }
+import server/scenarios { checkpoint, close, send_sigterm, wait, write_bytes, write_bytes_until }
 import ./job { Job }
 import ./model
 import ./protocol { Done, Reply }
@@ -34,7 +34,7 @@ fn accept(call: Str) -> Text { `{"type":"accept","call":"` + call + `"}` + "\n" 
 
 // Sends text, and returns the replies that arrive until `calls` calls are done.
 fn replies_until_done(connection: Str, text: Str, calls: Int = 1) -> List<Reply> {
-  received = write_bytes_until(connection, text, 20s, so_far => {
+  received = write_bytes_until(connection, text, 100s, so_far => {
     so_far.bytes().utf8_lossy().count(`"type":"done"`) == calls and so_far.bytes().ends_with("\n")
   })
 
@@ -181,11 +181,63 @@ test "a job that makes no sense is refused, and the connection carries on" {
   })
 }
 
-test "a line that names no call closes the connection" {
+// What a client whose only call is "a" hears when the server closes her connection.
+fn expect_closed(reply: scenarios.Reply, reason: Str) {
+  expect reply.is_closed()
+  expect reply.bytes().utf8_lossy().lines() == [
+    `{"type":"done","call":"a","reason":"closing","number":1,"round":` + small_round + "}",
+    `{"type":"goodbye","reason":"` + reason + `"}`,
+  ]
+}
+
+test "a line that names no call closes the connection, once its calls have their rounds" {
   with_server(() => {
-    reply = write_bytes("ann", "hello\n" + plan("a"), 1s)
-    expect reply.bytes() == `{"type":"goodbye","reason":"bad_line"}` + "\n"
-    expect reply.is_closed()
+    _ = send("ann", plan("a", deadline_ms: 9000))
+    expect_closed(write_bytes("ann", each("hello\n", "\n", "\{}\n") + plan("b"), 1s), "bad_line")
+  })
+}
+
+test "a web page can't make a call" {
+  with_server(() => {
+    reply = write_bytes("page", "POST / HTTP/1.1\r\nHost: a\r\n\r\n" + plan("a"), 1s)
+    expect reply.is_closed() and not reply.bytes().contains("round")
+  })
+}
+
+test "a shutdown ends each open call with its best round" {
+  with_server(() => {
+    _ = send("ann", plan("a", deadline_ms: 90_000))
+    since = checkpoint()
+    send_sigterm()
+    expect since.exit_codes() == [0]
+    expect_closed(write_bytes("ann", "", 1s), "shutdown")
+  })
+}
+
+test "a client who waits for a deadline isn't idle until a minute after it" {
+  with_server(() => {
+    expect replies_until_done("ann", plan("a", deadline_ms: 90_000)).size == 2
+    wait(55s)
+    expect send("ann", "") == ""
+    wait(5s)
+    expect send("ann", "") == `{"type":"goodbye","reason":"idle"}` + "\n"
+  })
+}
+
+test "a client who stops in the middle of a line is closed" {
+  with_server(() => {
+    _ = send("ann", plan("a", deadline_ms: 90_000) + `{"type"`)
+    wait(61s)
+    expect_closed(write_bytes("ann", "", 1s), "idle")
+  })
+}
+
+test "a client who hangs up doesn't disturb another" {
+  with_server(() => {
+    _ = send("bob", plan("a", deadline_ms: 2000))
+    _ = send("ann", plan("a", deadline_ms: 3000))
+    close("bob")
+    expect replies_until_done("ann", "") is [:done(done)] and done.reason == :deadline
   })
 }
 

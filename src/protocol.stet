@@ -24,11 +24,11 @@ pub data Refused { call: CallId, reason: Refusal, detail: Text? = none }
 pub data Goodbye { reason: Farewell }
 pub Reply is Json { tag = :member("type") }
 
-pub type Ending = deadline | accepted
+pub type Ending = deadline | accepted | closing
 pub type Refusal = invalid | call_in_use | no_such_call
 
 // Why the server is closing a connection.
-pub type Farewell = bad_line | line_too_long | full | idle
+pub type Farewell = bad_line | line_too_long | full | idle | shutdown
 
 // A line that isn't a request. If it names a call, just that request is refused.
 pub data BadLine { call: CallId?, detail: Text }

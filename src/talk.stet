@@ -11,6 +11,9 @@ import ./protocol { CallId, Farewell, Goodbye, Refused, Reply }
 // A dispatcher may send all of her vans before she reads anything. This is twenty of the largest.
 const max_unread_input = 20 * protocol.max_line_size
 
+// A shutdown doesn't end the wait for a deadline, so the loop wakes this often to look for one.
+const longest_rest = 250ms
+
 pub const options: listener.Options = listener.Options {
   shutdown_timeout: 4s,
   files_per_connection: 0,
@@ -19,32 +22,48 @@ pub const options: listener.Options = listener.Options {
 }
 
 pub fn handle_connection(edit connection: listener.Connection) fails listener.EndReason {
-  var desk = Desk.new(), input = Lines.new()
+  var desk = Desk.new()
+  serve(edit connection, edit desk) catch e {
+    // Whatever closes the connection, the open calls get their best rounds if she can still hear.
+    if e is not listener.EndReason(:aborted) { send(edit connection, desk.end_all()) }
+    connection.mark_idle()
+    match e {
+      listener.EndReason(reason) => fail reason
+      protocol.BadLine(_) => connection.send(goodbye(:bad_line))
+    }
+  }
+}
+
+// Returns once the caller has sent all that she's going to, and her calls have ended.
+fn serve(edit connection: listener.Connection, edit desk: Desk) {
+  var input = Lines.new()
   loop {
     send(edit connection, desk.end_overdue(Clock.monotonic()))
     if desk.is_empty() { connection.mark_idle() }
 
     if input.next(edit connection) is some(line) {
-      // The client may be speaking some other protocol.
-      reply = answer(edit desk, line) else return connection.send(goodbye(:bad_line))
-      send(edit connection, [reply])
+      send(edit connection, [answer(edit desk, line)])
     } else if desk.next_deadline() is some(deadline) {
+      if listener.is_draining() { fail listener.EndReason.draining }
       next = desk.next_to_search(cores.count())
-      wait = if next.is_empty() { deadline - Clock.monotonic() } else { 0s }
-      if not lines.wait_for_input(edit connection, wait) {
+      wait = if next.is_empty() { min(deadline - Clock.monotonic(), longest_rest) } else { 0s }
+      if not input.wait(edit connection, wait) {
         send(edit connection, search(edit desk, next, deadline))
       }
-    } else if not lines.wait_for_input(edit connection, options.idle_timeout) {
-      fail :idle
+    } else if input.has_ended {
+      return
+    } else if not input.wait(edit connection, options.idle_timeout) {
+      fail listener.EndReason.idle
     }
   }
 }
 
-// Returns none for a line that isn't a request and names no call.
-fn answer(edit desk: Desk, line: [u8]) -> Reply? {
+// Fails for a line that names no call, since the client may be speaking some other protocol.
+fn answer(edit desk: Desk, line: [u8]) -> Reply {
   now = Clock.monotonic()
   request = protocol.parse_request(line) catch bad {
-    return :refused(Refused { call: try bad.call, reason: :invalid, detail: bad.detail })
+    call = bad.call else fail bad
+    return :refused(Refused { call, reason: :invalid, detail: bad.detail })
   }
 
   match take request {
@@ -77,6 +96,7 @@ pub fn send_goodbye(socket: net.Conn, reason: listener.EndReason) {
     :full => _ = Net.write(socket, goodbye(:full))
     :too_long => _ = Net.write(socket, goodbye(:line_too_long))
     :idle => _ = Net.write(socket, goodbye(:idle))
-    :draining | :stopped(_) | :closed | :aborted => {}
+    :draining => _ = Net.write(socket, goodbye(:shutdown))
+    :stopped(_) | :closed | :aborted => {}
   }
 }
