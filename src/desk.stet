@@ -5,6 +5,8 @@ import ./protocol { CallId, Ending, Plan, Refusal, Refused, Reply }
 import ./search { Search }
 import ./share { Share }
 
+const max_open_calls = 100
+
 pub type Desk { open: List<Open> = [] }
 
 data Open { call: Call, search: Search, share: Share }
@@ -22,6 +24,7 @@ fn refusal(call: CallId, reason: Refusal) -> Reply { :refused(Refused { call, re
 // Opens a call, and returns its first round.
 pub fn Desk.plan(edit self, take plan: Plan, now: MonotonicTime) -> Reply {
   if @position(plan.call) is not none { return refusal(plan.call, :call_in_use) }
+  if @open.size >= max_open_calls { return refusal(plan.call, :too_many_calls) }
 
   Plan { call: id, deadline_ms, job } = take plan
   search = Search.new(job)

@@ -161,6 +161,24 @@ test "dispatchers who use the same name at once each get their own rounds" {
   })
 }
 
+test "a connection holds a hundred calls, and has room again when one ends" {
+  with_server(() => {
+    opened = send("ann", List.filled_by(100, i => plan("{i}", deadline_ms: 9000)).join(""))
+    expect opened.count(`"update"`) == 100
+    expect send("ann", plan("a"))
+      == `{"type":"refused","call":"a","reason":"too_many_calls"}` + "\n"
+    expect send("bob", plan("a")).contains(small_round)
+    expect send("ann", accept("7") + plan("a")).contains(`"done","call":"a"`)
+  })
+}
+
+test "a deadline is from none to five minutes" {
+  with_server(() => {
+    expect send("ann", plan("a", deadline_ms: each(-1, 300_001))).contains(`"reason":"invalid"`)
+    expect send("ann", plan("a", deadline_ms: 300_000)).contains(small_round)
+  })
+}
+
 test "a job that makes no sense is refused, and the connection carries on" {
   with_server(() => {
     for (right, wrong, complaint) in [
