@@ -1,0 +1,173 @@
+#!/usr/bin/env python3
+"""Runs the built server on real sockets and a real clock, with the largest jobs that it allows."""
+import json
+import math
+import os
+import random
+import socket
+import subprocess
+import time
+from concurrent.futures import ThreadPoolExecutor
+
+PORT = int(os.environ["PORT"])
+MAX_STOPS = 500
+MAX_LINE = 4 << 20
+LAST_SECOND = 2**32 - 1
+SLACK = 2.0  # How late a reply may be, in seconds. The gate's machine may be slow and busy.
+
+
+def town(seed, count, width):
+    rng = random.Random(seed)
+    places = [(rng.uniform(0, 900), rng.uniform(0, 900)) for _ in range(count + 1)]
+    opens = [rng.randrange(120 * count) for _ in range(count)]
+    return {
+        "start": 0,
+        "stops": [{"opens": at, "closes": at + width, "service": 30} for at in opens],
+        "travel": [[round(math.dist(a, b)) for b in places] for a in places],
+    }
+
+
+def plan(call, job, deadline_ms):
+    request = {"type": "plan", "call": call, "deadline_ms": deadline_ms, "job": job}
+    return json.dumps(request).encode() + b"\n"
+
+
+class Client:
+    def __init__(self):
+        self.socket = socket.create_connection(("127.0.0.1", PORT), timeout=60)
+        self.lines = self.socket.makefile("rb")
+        self.send = self.socket.sendall
+
+    def reply(self):
+        return json.loads(self.lines.readline())
+
+    def until_done(self, calls=1):
+        replies = []
+        while calls:
+            replies.append(self.reply())
+            assert replies[-1]["type"] in ("update", "done"), replies[-1]
+            calls -= replies[-1]["type"] == "done"
+        return replies
+
+
+def check_round(job, found):
+    assert sorted(found["order"] + found["unplaced"]) == list(range(1, len(job["stops"]) + 1))
+    now, here = job["start"], 0
+    for number, promised in zip(found["order"], found["times"], strict=True):
+        stop = job["stops"][number - 1]
+        now = max(now + job["travel"][here][number], stop["opens"])
+        assert now == promised <= stop["closes"]
+        now, here = now + stop.get("service", 0), number
+    assert now + job["travel"][here][0] == job["start"] + found["seconds"] <= job.get("end", LAST_SECOND)
+
+
+def check_call(replies, call, job, reason):
+    """Checks all that one call was sent, and returns how many updates it had."""
+    *updates, done = [reply for reply in replies if reply["call"] == call]
+    for number, update in enumerate(updates, 1):
+        assert (update["type"], update["number"]) == ("update", number)
+        check_round(job, update["round"])
+    scores = [(len(u["round"]["unplaced"]), u["round"]["seconds"]) for u in updates]
+    assert all(later < earlier for earlier, later in zip(scores, scores[1:]))
+    assert done == {**updates[-1], "type": "done", "reason": reason}
+    return len(updates)
+
+
+LARGEST = [town(seed, MAX_STOPS, width) for seed, width in enumerate([900, 7200, 30_000, 90_000])]
+
+
+def twenty_vans_sent_before_any_reply_is_read():
+    requests = b"".join(plan(str(van), LARGEST[van % 4], 2000) for van in range(20))
+    client = Client()
+    began = time.monotonic()
+    client.send(requests)
+    sent = time.monotonic()
+    replies = client.until_done(20)
+    assert began + 2 <= time.monotonic() <= sent + 2 + SLACK
+    for van in range(20):
+        assert check_call(replies, str(van), LARGEST[van % 4], "deadline") > 1
+
+
+def accepting_in_the_middle_of_a_search():
+    client = Client()
+    client.send(plan("a", LARGEST[2], 300_000))
+    replies = [client.reply() for _ in range(3)]
+    began = time.monotonic()
+    client.send(b'{"type":"accept","call":"a"}\n')
+    replies += client.until_done()
+    assert time.monotonic() - began <= SLACK
+    check_call(replies, "a", LARGEST[2], "accepted")
+
+
+def forty_dispatchers_keep_their_deadlines():
+    job = town(9, 100, 3600)
+    request = b"".join(plan(str(van), job, 1000) for van in range(5))
+
+    def dispatch(_):
+        client = Client()
+        client.send(request)
+        first = client.reply()
+        began = time.monotonic()
+        replies = [first] + client.until_done(5)
+        assert time.monotonic() - began <= 1 + SLACK
+        return replies
+
+    with ThreadPoolExecutor(40) as pool:
+        for replies in list(pool.map(dispatch, range(40))):
+            for van in range(5):
+                check_call(replies, str(van), job, "deadline")
+
+
+def closing_the_sending_side_still_gets_every_round():
+    client = Client()
+    client.send(plan("a", LARGEST[1], 500).rstrip())
+    client.socket.shutdown(socket.SHUT_WR)
+    assert check_call(client.until_done(), "a", LARGEST[1], "deadline") > 1
+    assert client.lines.read() == b""
+
+
+def the_limits_are_exact():
+    places = range(MAX_STOPS + 1)
+    job = {
+        "start": LAST_SECOND,
+        "stops": [{"opens": LAST_SECOND, "closes": LAST_SECOND, "service": LAST_SECOND}] * MAX_STOPS,
+        "travel": [[0 if a == b else LAST_SECOND for b in places] for a in places],
+    }
+    client = Client()
+    client.send(plan("a", job, 100).rstrip().ljust(MAX_LINE) + b"\n")
+    check_call(client.until_done(), "a", job, "deadline")
+
+    client.send(plan("a", town(1, MAX_STOPS + 1, 900), 100))
+    assert "at most 500 stops" in client.reply()["detail"]
+
+    client.send(b" " * (MAX_LINE + 1) + b"\n")
+    assert client.reply() == {"type": "goodbye", "reason": "line_too_long"}
+
+
+def a_shutdown_in_the_middle_of_a_search(server):
+    client = Client()
+    client.send(plan("a", LARGEST[3], 300_000))
+    first = client.reply()
+    server.terminate()
+    check_call([first] + client.until_done(), "a", LARGEST[3], "closing")
+    assert client.reply() == {"type": "goodbye", "reason": "shutdown"}
+    assert server.wait(10) == 0
+
+
+def main():
+    command = [os.environ["PROGRAM"], "--listen", f"127.0.0.1:{PORT}"]
+    with subprocess.Popen(command, stdout=subprocess.PIPE) as server:
+        try:
+            assert server.stdout.readline().startswith(b"listening")
+            twenty_vans_sent_before_any_reply_is_read()
+            accepting_in_the_middle_of_a_search()
+            forty_dispatchers_keep_their_deadlines()
+            closing_the_sending_side_still_gets_every_round()
+            the_limits_are_exact()
+            a_shutdown_in_the_middle_of_a_search(server)
+        finally:
+            server.kill()
+
+
+if __name__ == "__main__":
+    main()
