@@ -25,7 +25,7 @@ pub data Goodbye { reason: Farewell }
 pub Reply is Json { tag = :member("type") }
 
 pub type Ending = deadline | accepted | closing
-pub type Refusal = invalid | call_in_use | no_such_call | too_many_calls
+pub type Refusal = invalid | call_in_use | no_such_call | too_many_calls | busy
 
 // Why the server is closing a connection.
 pub type Farewell = bad_line | line_too_long | full | idle | shutdown

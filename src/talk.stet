@@ -3,6 +3,7 @@
 import cores
 import net
 import tasks
+import server/config
 import server/listener
 import ./desk { Desk }
 import ./lines { Lines }
@@ -17,7 +18,7 @@ const longest_rest = 250ms
 pub const options: listener.Options = listener.Options {
   shutdown_timeout: 4s,
   files_per_connection: 0,
-  memory_per_connection: 64 << 20,
+  memory_per_connection: 32 << 20,  // twenty of the largest jobs
   limits: tasks.Limits { cpu: :per_slice(10s), memory: 512 << 20 },
 }
 
@@ -67,7 +68,12 @@ fn answer(edit desk: Desk, line: [u8]) -> Reply {
   }
 
   match take request {
-    :plan(plan) => desk.plan(plan, now)
+    // The spare memory is for the searches that are running, and for requests that are arriving.
+    :plan(plan) => if config.has_memory_for_growth(options.memory_per_connection) {
+      desk.plan(plan, now)
+    } else {
+      :refused(Refused { call: plan.call, reason: :busy })
+    }
     :accept(accept) => desk.accept(accept.call)
   }
 }

@@ -8,6 +8,7 @@ import socket
 import subprocess
 import time
 from concurrent.futures import ThreadPoolExecutor
+from contextlib import contextmanager
 
 PORT = int(os.environ["PORT"])
 MAX_STOPS = 500
@@ -154,19 +155,44 @@ def a_shutdown_in_the_middle_of_a_search(server):
     assert server.wait(10) == 0
 
 
-def main():
+def running_out_of_memory_only_refuses_new_calls():
+    client = Client()
+    replies = []
+    for van in range(100):
+        client.send(plan(str(van), LARGEST[0], 300_000))
+        replies.append(client.reply())
+        while replies[-1]["call"] != str(van):
+            replies.append(client.reply())
+        if replies[-1]["type"] == "refused":
+            break
+    assert van >= 20 and replies[-1] == {"type": "refused", "call": str(van), "reason": "busy"}
+
+    client.send(b'{"type":"accept","call":"0"}\n')
+    check_call(replies + client.until_done(), "0", LARGEST[0], "accepted")
+
+
+@contextmanager
+def running_server(**settings):
     command = [os.environ["PROGRAM"], "--listen", f"127.0.0.1:{PORT}"]
-    with subprocess.Popen(command, stdout=subprocess.PIPE) as server:
+    with subprocess.Popen(command, stdout=subprocess.PIPE, env=os.environ | settings) as server:
         try:
             assert server.stdout.readline().startswith(b"listening")
-            twenty_vans_sent_before_any_reply_is_read()
-            accepting_in_the_middle_of_a_search()
-            forty_dispatchers_keep_their_deadlines()
-            closing_the_sending_side_still_gets_every_round()
-            the_limits_are_exact()
-            a_shutdown_in_the_middle_of_a_search(server)
+            yield server
         finally:
             server.kill()
+
+
+def main():
+    with running_server(STET_MEMORY="4G") as server:
+        twenty_vans_sent_before_any_reply_is_read()
+        accepting_in_the_middle_of_a_search()
+        forty_dispatchers_keep_their_deadlines()
+        closing_the_sending_side_still_gets_every_round()
+        the_limits_are_exact()
+        a_shutdown_in_the_middle_of_a_search(server)
+
+    with running_server(STET_MEMORY="128M"):
+        running_out_of_memory_only_refuses_new_calls()
 
 
 if __name__ == "__main__":
