@@ -45,6 +45,9 @@ pub fn Call.offer(edit self, order: [Int]) -> Update? {
     self == old self
   }
 
+  // No better round is passed over.
+  claim if Round.of(@job.value, order) is some(offered) { not offered.beats(@best) }
+
   // She never loses a delivery to an update, however much time that would save.
   claim @best.order.size >= (old @best).order.size
 

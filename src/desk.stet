@@ -8,6 +8,10 @@ import ./share { Share }
 const max_open_calls = 100
 
 pub type Desk { open: List<Open> = [] }
+  // A name means one call.
+  claim every i in 0..@open.size {
+    every j in 0..i { @open[i].call.id != @open[j].call.id }
+  }
 
 data Open { call: Call, search: Search, share: Share }
 
@@ -38,6 +42,11 @@ pub fn Desk.plan(edit self, take plan: Plan, now: MonotonicTime) -> Reply {
 
 // Ends a call early, with its best round.
 pub fn Desk.accept(edit self, id: CallId) -> Reply {
+  claim @open == (old @open).filter(open => open.call.id != id)
+  claim every open in old @open {
+    if open.call.id == id { result == :done(open.call.last_word(:accepted)) }
+  }
+
   at = @position(id) else return refusal(id, :no_such_call)
   :done(@open.remove(at).call.last_word(:accepted))
 }
@@ -45,6 +54,16 @@ pub fn Desk.accept(edit self, id: CallId) -> Reply {
 pub fn Desk.next_deadline(self) -> MonotonicTime? { @open.map(open => open.call.deadline).min() }
 
 pub fn Desk.end_overdue(edit self, now: MonotonicTime) -> List<Reply> {
+  claim every open in @open { open.call.deadline > now }
+  claim result.size + @open.size == (old @open).size
+  claim every open in old @open {
+    if open.call.deadline <= now {
+      result.has(:done(open.call.last_word(:deadline)))
+    } else {
+      @open.has(open)
+    }
+  }
+
   replies = @open
     .filter(open => open.call.deadline <= now)
     .map(open => Reply.done(open.call.last_word(:deadline)))

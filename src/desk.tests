@@ -1,3 +1,4 @@
+import ./protocol { Update }
 import ./samples { town }
 
 fn Desk.open_van(edit self, id: CallId, now: MonotonicTime, deadline_ms: Int = 1000) {
@@ -67,4 +68,59 @@ test "a deadline in the middle of a search returns the last round that was sent"
     and done.call == "a"
     and done.round == last.round
   expect desk.next_to_search(8) == ["b"]
+}
+
+type Van = a | b | c
+type Step = plan(Van, deadline_ms: u8) | accept(Van) | search | pass(ms: u8)
+
+// What the dispatcher knows of an open call, from its messages alone.
+data Heard { deadline: MonotonicTime, latest: Update? = none }
+
+fn hear(edit heard: Map<Text, Heard>, reply: Reply, now: MonotonicTime) {
+  match reply {
+    :update(update) => {
+      edit known = heard.get(update.call) else panic("an update for a call that isn't open")
+      expect update.number == (known.latest?.number else 0) + 1
+      known.latest = update
+    }
+    :done(done) => {
+      known = heard.swap_remove(done.call) else panic("a call ended twice")
+      expect done.round == known.latest?.round
+      expect done.reason != :deadline or known.deadline <= now
+    }
+    :refused(refused) => expect heard.has(refused.call) == (refused.reason == :call_in_use)
+    :goodbye(_) => panic("only a connection says goodbye")
+  }
+}
+
+test "every call ends once, when it should, with the last round sent" (steps: List<Step>) {
+  var desk = Desk.new(), heard = Map<Text, Heard>(), now = Clock.monotonic()
+  for i, step in steps {
+    match step {
+      :plan(van, deadline_ms) => {
+        is_new = not heard.has(van.name)
+        if is_new {
+          heard[van.name] = Heard { deadline: now + Duration.from_ms(deadline_ms) }
+        }
+
+        reply = desk.plan(Plan { call: van.name, deadline_ms, job: town(u32(i), 5, 900, 2) }, now)
+        expect (reply is :update(_)) == is_new
+        hear(edit heard, reply, now)
+      }
+      :accept(van) => {
+        hear(edit heard, desk.accept(van.name), now)
+        expect not heard.has(van.name)
+      }
+      :search => for id in desk.next_to_search(2) {
+        for reply in desk.record(desk.search(id)) { hear(edit heard, reply, now) }
+      }
+      :pass(ms) => now += Duration.from_ms(ms)
+    }
+
+    for reply in desk.end_overdue(now) { hear(edit heard, reply, now) }
+    expect heard.all((_, known) => known.deadline > now)
+  }
+
+  for reply in desk.end_all() { hear(edit heard, reply, now) }
+  expect heard.is_empty() and desk.is_empty()
 }
