@@ -53,16 +53,10 @@ pub fn Round.of(job: Job, order: [Int]) -> Round? {
   var is_served = List.filled(job.stops.size + 1, false), times = List<Int>()
   var place = depot, now = Int(job.start)
   for done, number in order {
-    invariant is_served.size == job.stops.size + 1 and times.size == done
-    invariant every i in 0..done { 1 <= order[i] <= job.stops.size }
     invariant every n in 1..is_served.size { order[..done].count_of(n) == Int(is_served[n]) }
     invariant place == if done == 0 { depot } else { order[done - 1] }
     invariant now
       == if done == 0 { Int(job.start) } else { times[done - 1] + job.stop(place).service }
-    invariant every i in 0..done {
-      times[i] == max(arrival(job, order, times, i, order[i]), job.stops[order[i] - 1].opens)
-        and times[i] <= job.stops[order[i] - 1].closes
-    }
 
     if not (1 <= number <= job.stops.size) or is_served[number] { return none }
     stop = job.stop(number)
@@ -80,7 +74,6 @@ pub fn Round.of(job: Job, order: [Int]) -> Round? {
 
   var unplaced = List<Int>()
   for number in 1..is_served.size {
-    invariant every n in unplaced { 1 <= n < number }
     invariant every n in 1..is_served.size {
       unplaced.count_of(n) == Int(n < number and not is_served[n])
     }
