@@ -22,8 +22,9 @@
 - A call stays open until it's accepted or its deadline comes, even if its search has given up. A
   search gives up after 20 steps for each pair of stops without a better round.
 - A call that improved within its last 10 slices of search gets 4 times the slices of one that
-  hasn't, and 16 times those of one that has gone 100. That is within one connection.
-  Connections take equal turns, whether or not their calls are improving.
+  hasn't, and 16 times those of one that has gone 100, but never more than one core. That is within
+  one connection. Connections take equal turns, whether or not their calls are improving.
+- Time that a call got while cores were spare isn't held against it when more vans come.
 - Requests that have arrived are taken up before any more searching, so every van gets its first
   round before any gets a better one.
 - No update is skipped. If a client stops reading, her connection's requests, searches and `done`

@@ -82,6 +82,8 @@ pub fn Desk.next_to_search(self, count: Size) -> List<CallId> {
   searching.sorted_by(at => @open[at].share.spent).first_items(count).map(at => @open[at].call.id)
 }
 
+fn Desk.most_spent(self) -> Int { @open.map(open => open.share.spent).max() else 0 }
+
 // A slice of one call's search. It's worked out on a copy, so it can be dropped at a deadline.
 pub type Progress { id: CallId, search: Search, found: List<List<Int>> }
 
@@ -95,6 +97,7 @@ pub fn Desk.search(self, id: CallId) -> Progress {
 // Keeps a slice's work, and returns an update for each better round in it.
 pub fn Desk.record(edit self, take progress: Progress) -> List<Reply> {
   Progress { id, search, found } = take progress
+  most_spent = @most_spent()
   edit open = @open[@position(id) else panic("no call ends during its own slice")]
   open.search = search
 
@@ -103,6 +106,6 @@ pub fn Desk.record(edit self, take progress: Progress) -> List<Reply> {
     if open.call.offer(order) is some(update) { replies.push(:update(update)) }
   }
 
-  open.share.charge_slice(has_improved: not replies.is_empty())
+  open.share.charge_slice(has_improved: not replies.is_empty(), most_spent)
   replies
 }

@@ -11,7 +11,8 @@ fn Desk.slices_given(edit self, turns: Int, width: Size, improving: Str = "") ->
   for _ in 0..turns {
     for id in @next_to_search(width) {
       given.increment(id)
-      @open[@position(id) else panic("not open")].share.charge_slice(id == improving)
+      most_spent = @most_spent()
+      @open[@position(id) else panic("not open")].share.charge_slice(id == improving, most_spent)
     }
   }
 
@@ -35,6 +36,22 @@ test "a latecomer doesn't shut out a call that has run for long" {
   expect desk.slices_given(17, 1, improving: "late") == Map.of_pairs([("early", 1), ("late", 16)])
 }
 
+test "slices on spare cores aren't held against a call when more vans come" {
+  var desk = Desk.new()
+  for id in ["improving", "stuck"] { desk.open_van(id, Clock.monotonic()) }
+  _ = desk.slices_given(1000, 4, improving: "improving")
+  for id in ["a", "b", "c", "d"] { desk.open_van(id, Clock.monotonic()) }
+  expect desk.slices_given(20, 4, improving: "improving").has("stuck")
+}
+
+test "on several cores, an improving call keeps one, and the stuck calls share the rest" {
+  var desk = Desk.new()
+  for van in 0..20 { desk.open_van("{van}", Clock.monotonic()) }
+  _ = desk.slices_given(1000, 4, improving: "7")
+  given = desk.slices_given(190, 4, improving: "7")
+  expect given.size == 20 and given.all((id, slices) => slices == if id == "7" { 190 } else { 30 })
+}
+
 test "on several cores, no call is searched twice at once" {
   var desk = Desk.new()
   for id in ["a", "b", "c"] { desk.open_van(id, Clock.monotonic()) }
@@ -48,7 +65,7 @@ test "a real search is charged by whether it improved" {
   for _ in 0..30 {
     updates = desk.record(desk.search("a"))
     fruitful += Int(updates.size > 0)
-    expected.charge_slice(updates.size > 0)
+    expected.charge_slice(updates.size > 0, most_spent: expected.spent)
     expect desk.open[0].share == expected
   }
 

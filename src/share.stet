@@ -10,11 +10,17 @@ table price(fruitless_slices: Size) -> Int {
   else    => 16
 }
 
+// A call can't use more than one core, so with cores to spare a cheap call falls ever further
+// behind a dear one. If it kept all that credit, it would shut the other out once the cores were
+// busy. Calls that compete are only one slice's price apart, so this limit doesn't affect them.
+pub const most_credit = 32
+
 // A new call starts level with the one that has spent least, so it isn't owed the time before it
 // came.
 pub fn Share.new(least_spent: Int) -> Share { Share { spent: least_spent } }
 
-pub fn Share.charge_slice(edit self, has_improved: Bool) {
+// `most_spent` is the most that any of the connection's calls has spent.
+pub fn Share.charge_slice(edit self, has_improved: Bool, most_spent: Int) {
   @fruitless_slices = if has_improved { 0 } else { @fruitless_slices + 1 }
-  @spent += price(@fruitless_slices)
+  @spent = max(@spent, most_spent - most_credit) + price(@fruitless_slices)
 }
