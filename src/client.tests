@@ -1,0 +1,61 @@
+// A dispatcher's side of a connection, for the tests that run the real main.
+import json
+import server/scenarios { write_bytes, write_bytes_until }
+import ./job { Job }
+import ./model
+import ./protocol { Done, Reply }
+import ./round { Round }
+
+// Sends text on the named connection, which stays open, and returns what arrives within a second.
+pub fn send(connection: Str, text: Str) -> Text {
+  write_bytes(connection, text, 1s).bytes().utf8_lossy()
+}
+
+// The second of these stops can't be reached in time.
+pub const small_job = `{"start":0,"stops":[{"opens":0,"closes":50},{"opens":0,"closes":5}],`
+  + `"travel":[[0,10,20],[10,0,10],[20,10,0]]}`
+
+pub const small_round = `{"order":[1],"times":[10],"unplaced":[2],"seconds":20}`
+
+pub fn plan(call: Str, job: Str = small_job, deadline_ms: Int = 0) -> Text {
+  `{"type":"plan","call":"` + call + `","deadline_ms":` + "{deadline_ms}" + `,"job":` + job + "}\n"
+}
+
+pub fn accept(call: Str) -> Text { `{"type":"accept","call":"` + call + `"}` + "\n" }
+
+// Sends text, and returns the replies that arrive until `calls` calls are done.
+pub fn replies_until_done(connection: Str, text: Str, calls: Int = 1) -> List<Reply> {
+  received = write_bytes_until(connection, text, 100s, so_far => {
+    so_far.bytes().utf8_lossy().count(`"type":"done"`) == calls and so_far.bytes().ends_with("\n")
+  })
+
+  decoded(received.bytes().utf8_lossy())
+}
+
+pub fn decoded(text: Str) -> List<Reply> {
+  text.lines().map(line => json.decode_strict<Reply>(line))
+}
+
+// Checks all that one call was sent, and returns its last message.
+pub fn expect_whole_call(replies: [Reply], id: Str, job: Job) -> Done {
+  var rounds = List<Round>(), ends = List<Done>()
+  for reply in replies {
+    if reply is :done(done) and done.call == id { ends.push(done) }
+    if reply is :update(update) and update.call == id {
+      round = update.round
+      expect ends.is_empty() and update.number == rounds.size + 1
+      expect (round.order + round.unplaced).sorted() == List.filled_by(job.stops.size, i => i + 1)
+      expect model.drive(job, round.order) == round.seconds
+      expect not model.has_room(job, round.order)
+      if rounds.last() is some(last) {
+        expect (round.unplaced.size, round.seconds) < (last.unplaced.size, last.seconds)
+      }
+
+      rounds.push(round)
+    }
+  }
+
+  expect ends.size == 1
+  expect ends[0].round == rounds.last() and ends[0].number == rounds.size
+  ends[0]
+}
