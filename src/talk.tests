@@ -2,11 +2,11 @@
 // here each look at the clock does, and a deadline or a request can land in the middle of a search.
 import json
 import sim
-import server/scenarios
-import ./client { plan, replies_until_done }
+import server/scenarios { write_bytes_until }
+import ./client { accept, expect_whole_call, plan, replies_until_done }
 import ./job { Job }
 import ./main
-import ./protocol { Update }
+import ./protocol { Plan, Update }
 import ./samples { town }
 import ./search { Search }
 
@@ -39,6 +39,14 @@ fn found_alone(job: Job, slices: Size) -> List<List<List<Int>>> {
   found
 }
 
+// Every order that a job's search sends, when it's left to itself until it gives up.
+fn orders_alone(job: Job) -> List<List<Int>> {
+  var search = Search.new(job), orders = List<List<Int>>()
+  orders.push(search.order())
+  while not search.is_exhausted(job) { orders.append(search.run_slice(job)) }
+  orders
+}
+
 fn updates(replies: [Reply], id: Str) -> List<Update> {
   replies.filter_map(reply => if reply is :update(update) and update.call == id {
     update
@@ -68,5 +76,44 @@ test "an improving van gets four times the slices of a stuck one, which still ge
     // They take equal turns for 13 slices, and then it's four to one for the stuck van's next 20.
     // The van that came first wins a tie.
     expect updates(before_late, "improving").size == 1 + improving_finds[..13 + 4 * 20 + 1].sum()
+  })
+}
+
+test "a slice that's cut off by a deadline leaves no trace" {
+  var desk = Desk.new()
+  now = Clock.monotonic()
+  _ = desk.plan(Plan { call: "a", deadline_ms: 9000, job: town(1, 30, 3000, squeeze: 2) }, now)
+  var untouched = copy desk
+  expect search(edit desk, ["a"], deadline: now) == []
+
+  replies = search(edit desk, ["a"], deadline: now + 1s)
+  expect replies != [] and replies == search(edit untouched, ["a"], deadline: now + 1s)
+}
+
+// The others' deadlines fall at every point in the loop's turn, so some of them cut off its slices.
+test "other calls' deadlines don't change the rounds that a call gets" {
+  job = town(1, 30, 3000, squeeze: 2)
+  others = List.filled_by(12, i => town(u32(i), 12, 1500))
+  with_slow_server(core_count: each(1, 4), () => {
+    requests = List.filled_by(12, i => plan("{i}", json.encode(others[i]), 40 + i))
+    survivor = plan("survivor", json.encode(job), 9000)
+    replies = replies_until_done("ann", survivor + requests.join(""), calls: 13)
+
+    for i, other in others {
+      expect expect_whole_call(replies, "{i}", other).reason == :deadline
+    }
+
+    expect expect_whole_call(replies, "survivor", job).reason == :deadline
+    expect updates(replies, "survivor").map(update => update.round.order) == orders_alone(job)
+  })
+}
+
+test "every van gets its first round before any gets a better one" {
+  job = json.encode(town(1, 12, 1500, squeeze: 2))
+  with_slow_server(core_count: 4, () => {
+    requests = List.filled_by(20, van => plan("{van}", job, 200))
+    replies = replies_until_done("ann", requests.join(""), calls: 20)
+    expect replies[..20].all(reply => reply is :update(update) and update.number == 1)
+    expect replies[20] is :update(update) and update.number == 2
   })
 }
