@@ -117,3 +117,18 @@ test "every van gets its first round before any gets a better one" {
     expect replies[20] is :update(update) and update.number == 2
   })
 }
+
+// Sends text, and returns how long it is until a call is done.
+fn time_until_done(text: Str) -> Duration {
+  began = Clock.monotonic()
+  _ = write_bytes_until("ann", text, 100s, so_far => so_far.bytes().contains(`"type":"done"`))
+  Clock.monotonic() - began - 100ms  // The read goes on for that long after the last byte.
+}
+
+test "a deadline or an accept is answered in a few ticks, whether or not a search is running" {
+  with_slow_server(core_count: 4, () => {
+    _ = client.send("ann", plan("other", json.encode(town(1, each(0, 100), 3000)), 9000))
+    expect 300ms <= time_until_done(plan("a", deadline_ms: 300)) <= 315ms
+    expect time_until_done(accept("other")) <= 15ms
+  })
+}

@@ -5,6 +5,7 @@ import math
 import os
 import random
 import socket
+import statistics
 import subprocess
 import time
 from concurrent.futures import ThreadPoolExecutor
@@ -14,7 +15,10 @@ PORT = int(os.environ["PORT"])
 MAX_STOPS = 500
 MAX_LINE = 4 << 20
 LAST_SECOND = 2**32 - 1
-SLACK = 2.0  # How late a reply may be, in seconds. The gate's machine may be slow and busy.
+
+# How late replies may be, in seconds. A busy machine holds up a few, and a slow server all of them.
+USUAL_DELAY = 0.05
+WORST_DELAY = 0.5
 
 
 def town(seed, count, width):
@@ -33,6 +37,10 @@ def plan(call, job, deadline_ms):
     return json.dumps(request).encode() + b"\n"
 
 
+def accept(call):
+    return json.dumps({"type": "accept", "call": call}).encode() + b"\n"
+
+
 class Client:
     def __init__(self):
         self.socket = socket.create_connection(("127.0.0.1", PORT), timeout=60)
@@ -49,6 +57,11 @@ class Client:
             assert replies[-1]["type"] in ("update", "done"), replies[-1]
             calls -= replies[-1]["type"] == "done"
         return replies
+
+
+def check_prompt(delays):
+    assert statistics.median(delays) <= USUAL_DELAY, sorted(delays)
+    assert max(delays) <= WORST_DELAY, sorted(delays)
 
 
 def check_round(job, found):
@@ -84,7 +97,7 @@ def twenty_vans_sent_before_any_reply_is_read():
     client.send(requests)
     sent = time.monotonic()
     replies = client.until_done(20)
-    assert began + 2 <= time.monotonic() <= sent + 2 + SLACK
+    assert began + 2 <= time.monotonic() <= sent + 2 + WORST_DELAY
     for van in range(20):
         assert check_call(replies, str(van), LARGEST[van % 4], "deadline") > 1
 
@@ -94,10 +107,27 @@ def accepting_in_the_middle_of_a_search():
     client.send(plan("a", LARGEST[2], 300_000))
     replies = [client.reply() for _ in range(3)]
     began = time.monotonic()
-    client.send(b'{"type":"accept","call":"a"}\n')
+    client.send(accept("a"))
     replies += client.until_done()
-    assert time.monotonic() - began <= SLACK
+    assert time.monotonic() - began <= WORST_DELAY
     check_call(replies, "a", LARGEST[2], "accepted")
+
+
+def deadlines_and_accepts_are_prompt_while_twenty_vans_search():
+    client = Client()
+    client.send(b"".join(plan(str(van), LARGEST[van % 4], 300_000) for van in range(20)))
+    while client.reply()["call"] != "19":
+        pass
+
+    def seconds_until_done(request):
+        began = time.monotonic()
+        client.send(request)
+        client.until_done()
+        return time.monotonic() - began
+
+    short_call = plan("short", town(1, 20, 900), 30)
+    check_prompt([seconds_until_done(short_call) - 0.03 for _ in range(20)])
+    check_prompt([seconds_until_done(accept(str(van))) for van in range(20)])
 
 
 def forty_dispatchers_keep_their_deadlines():
@@ -110,13 +140,14 @@ def forty_dispatchers_keep_their_deadlines():
         first = client.reply()
         began = time.monotonic()
         replies = [first] + client.until_done(5)
-        assert time.monotonic() - began <= 1 + SLACK
-        return replies
+        return replies, time.monotonic() - began - 1
 
     with ThreadPoolExecutor(40) as pool:
-        for replies in list(pool.map(dispatch, range(40))):
-            for van in range(5):
-                check_call(replies, str(van), job, "deadline")
+        results = list(pool.map(dispatch, range(40)))
+    check_prompt([delay for _, delay in results])
+    for replies, _ in results:
+        for van in range(5):
+            check_call(replies, str(van), job, "deadline")
 
 
 def closing_the_sending_side_still_gets_every_round():
@@ -167,7 +198,7 @@ def running_out_of_memory_only_refuses_new_calls():
             break
     assert van >= 20 and replies[-1] == {"type": "refused", "call": str(van), "reason": "busy"}
 
-    client.send(b'{"type":"accept","call":"0"}\n')
+    client.send(accept("0"))
     check_call(replies + client.until_done(), "0", LARGEST[0], "accepted")
 
 
@@ -186,6 +217,7 @@ def main():
     with running_server(STET_MEMORY="4G") as server:
         twenty_vans_sent_before_any_reply_is_read()
         accepting_in_the_middle_of_a_search()
+        deadlines_and_accepts_are_prompt_while_twenty_vans_search()
         forty_dispatchers_keep_their_deadlines()
         closing_the_sending_side_still_gets_every_round()
         the_limits_are_exact()
