@@ -23,13 +23,17 @@ pub fn plan(call: Str, job: Str = small_job, deadline_ms: Int = 0) -> Text {
 
 pub fn accept(call: Str) -> Text { `{"type":"accept","call":"` + call + `"}` + "\n" }
 
-// Sends text, and returns the replies that arrive until `calls` calls are done.
-pub fn replies_until_done(connection: Str, text: Str, calls: Int = 1) -> List<Reply> {
+// Sends text, and returns what arrives until `calls` calls are done.
+pub fn text_until_done(connection: Str, text: Str, calls: Int) -> Text {
   received = write_bytes_until(connection, text, 100s, so_far => {
     so_far.bytes().utf8_lossy().count(`"type":"done"`) == calls and so_far.bytes().ends_with("\n")
   })
 
-  decoded(received.bytes().utf8_lossy())
+  received.bytes().utf8_lossy()
+}
+
+pub fn replies_until_done(connection: Str, text: Str, calls: Int = 1) -> List<Reply> {
+  decoded(text_until_done(connection, text, calls))
 }
 
 pub fn decoded(text: Str) -> List<Reply> {

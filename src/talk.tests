@@ -2,8 +2,8 @@
 // here each look at the clock does, and a deadline or a request can land in the middle of a search.
 import json
 import sim
-import server/scenarios { write_bytes_until }
-import ./client { accept, expect_whole_call, plan, replies_until_done }
+import server/scenarios { wait, write_bytes, write_bytes_until }
+import ./client { accept, decoded, expect_whole_call, plan, replies_until_done, text_until_done }
 import ./job { Job }
 import ./main
 import ./protocol { Plan, Update }
@@ -130,5 +130,47 @@ test "a deadline or an accept is answered in a few ticks, whether or not a searc
     _ = client.send("ann", plan("other", json.encode(town(1, each(0, 100), 3000)), 9000))
     expect 300ms <= time_until_done(plan("a", deadline_ms: 300)) <= 315ms
     expect time_until_done(accept("other")) <= 15ms
+  })
+}
+
+const van_job = town(1, 16, 3000, squeeze: 2)
+
+// Long names, so that the vans' updates soon fill the 64 KB that the network holds.
+const van_names: List<Text> = List.filled_by(60, van => "{van}".pad_start(200, '.'))
+
+// Plans every van, and stops reading before their searches have begun. Returns what she did read.
+fn plan_and_stop_reading(deadline_ms: Int) -> Text {
+  requests = van_names.map(name => plan(name, json.encode(van_job), deadline_ms))
+  write_bytes("ann", requests.join(""), 0s).bytes().utf8_lossy()
+}
+
+test "a client who stops reading and then resumes misses no update, and holds up nobody else" {
+  all_orders = orders_alone(van_job)
+  expect all_orders.size >= 8       // Or her updates might all fit in the network.
+  deadline_ms = each(5000, 58_000)  // during her pause, or after it
+  with_slow_server(core_count: 4, () => {
+    early = plan_and_stop_reading(deadline_ms)
+    wait(55s)
+    expect client.send("bob", plan("a")).contains(`"type":"done"`)
+    replies = decoded(early + text_until_done("ann", "", calls: van_names.size))
+
+    for name in van_names {
+      done = expect_whole_call(replies, name, van_job)
+      orders = updates(replies, name).map(update => update.round.order)
+      expect done.reason == :deadline and orders == all_orders.first_items(orders.size)
+    }
+
+    // Her searches waited for her, so they only got to the end if there was time left afterward.
+    has_every_round = van_names.all(name => updates(replies, name).size == all_orders.size)
+    expect has_every_round == (deadline_ms > 55_000)
+  })
+}
+
+test "a client who reads nothing for a minute is cut off" {
+  with_slow_server(core_count: 4, () => {
+    _ = plan_and_stop_reading(deadline_ms: 5000)
+    wait(62s)
+    rest = write_bytes("ann", "", 1s)
+    expect rest.is_closed() and not rest.bytes().contains(`"type":"done"`)
   })
 }
