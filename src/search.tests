@@ -15,13 +15,30 @@ fn score(job: Job, order: [Int]) -> (Int, Int) {
 
 type Count = Int where 0 <= it <= 10
 
-test "each order is on time, beats the last, and has no room for more" (seed: u32, count: Count) {
-  job = scrambled(seed, count)
-  orders = orders_found(job, 1)
+fn expect_good_orders(job: Job, orders: [List<Int>]) {
   for i, order in orders {
     expect Set.of(order).size == order.size and not model.has_room(job, order)
     expect i == 0 or score(job, order) < score(job, orders[i - 1])
   }
+}
+
+test "each order is on time, beats the last, and has no room for more" (seed: u32, count: Count) {
+  job = scrambled(seed, count)
+  expect_good_orders(job, orders_found(job, 1))
+}
+
+test "so is each order for a van of a real size that can't serve every stop" {
+  count = each(100, 150, 200)
+  job = each(
+    town(1, count, 900, squeeze: 2),
+    town(2, count, 9000, squeeze: 4),
+    Job { ..town(3, count, 90_000), end: 8000 },
+    Job { ..scrambled(4, count), end: 90 },
+  )
+
+  orders = orders_found(job, 8)
+  expect orders.size > 1 and orders.all(order => 20 < order.size < count)
+  expect_good_orders(job, orders)
 }
 
 test "a small town gets the best round that there is" {

@@ -75,12 +75,29 @@ def check_round(job, found):
     assert now + job["travel"][here][0] == job["start"] + found["seconds"] <= job.get("end", LAST_SECOND)
 
 
+def check_no_room(job, found):
+    """Checks that no unplaced stop fits between two of the round's places."""
+    travel, stops = job["travel"], [None] + job["stops"]
+    places = [0] + found["order"] + [0]
+    leaves = [job["start"]] + [at + stops[n]["service"] for n, at in zip(found["order"], found["times"])]
+    latest = job.get("end", LAST_SECOND)  # for the van to get to `after`
+    for before, after, left in reversed(list(zip(places, places[1:], leaves))):
+        for number in found["unplaced"]:
+            stop = stops[number]
+            begins = max(left + travel[before][number], stop["opens"])
+            assert begins > stop["closes"] or begins + stop["service"] + travel[number][after] > latest
+        if before:
+            latest = min(stops[before]["closes"], latest - travel[before][after] - stops[before]["service"])
+
+
 def check_call(replies, call, job, reason):
     """Checks all that one call was sent, and returns how many updates it had."""
     *updates, done = [reply for reply in replies if reply["call"] == call]
     for number, update in enumerate(updates, 1):
         assert (update["type"], update["number"]) == ("update", number)
         check_round(job, update["round"])
+    for update in updates[::20] + updates[-1:]:
+        check_no_room(job, update["round"])
     scores = [(len(u["round"]["unplaced"]), u["round"]["seconds"]) for u in updates]
     assert all(later < earlier for earlier, later in zip(scores, scores[1:]))
     assert done == {**updates[-1], "type": "done", "reason": reason}
