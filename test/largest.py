@@ -147,6 +147,23 @@ def deadlines_and_accepts_are_prompt_while_twenty_vans_search():
     check_prompt([seconds_until_done(accept(str(van))) for van in range(20)])
 
 
+def slices_cut_off_by_other_deadlines_change_no_round():
+    def first_rounds(other_requests):
+        client = Client()
+        client.send(plan("survivor", LARGEST[1], 300_000) + other_requests)
+        rounds = []
+        while len(rounds) < 120:  # Its search finds about 150.
+            reply = client.reply()
+            if reply["call"] == "survivor":
+                rounds.append(reply["round"])
+        client.send(accept("survivor"))
+        return rounds
+
+    # These have no stops, so they leave it all the time, and their deadlines fall in its slices.
+    staggered = b"".join(plan(str(van), town(1, 0, 900), 3 * van) for van in range(99))
+    assert first_rounds(staggered) == first_rounds(b"")
+
+
 def forty_dispatchers_keep_their_deadlines():
     job = town(9, 100, 3600)
     request = b"".join(plan(str(van), job, 1000) for van in range(5))
@@ -235,6 +252,7 @@ def main():
         twenty_vans_sent_before_any_reply_is_read()
         accepting_in_the_middle_of_a_search()
         deadlines_and_accepts_are_prompt_while_twenty_vans_search()
+        slices_cut_off_by_other_deadlines_change_no_round()
         forty_dispatchers_keep_their_deadlines()
         closing_the_sending_side_still_gets_every_round()
         the_limits_are_exact()
