@@ -1,7 +1,7 @@
 // What one call has been told. Every round that's sent comes from here.
 import ./job { Job }
 import ./protocol { CallId, Done, Ending, Update }
-import ./round { Round }
+import ./round { Round, sound_rounds_have_good_orders }
 
 pub type Call {
   pub readonly id: CallId,
@@ -46,12 +46,21 @@ pub fn Call.offer(edit self, order: [Int]) -> Update? {
   }
 
   // No better round is passed over.
-  claim if Round.of(@job.value, order) is some(offered) { not offered.beats(@best) }
+  claim every offered: Round {
+    if offered.order == order and offered.is_sound(@job.value) { not offered.beats(@best) }
+  }
 
   // She never loses a delivery to an update, however much time that would save.
   claim @best.order.size >= (old @best).order.size
 
   round = checked(@job.value, order)
+  prove every offered: Round {
+    if offered.order == order and offered.is_sound(@job.value) { offered.seconds == round.seconds }
+  } by {
+    sound_rounds_have_good_orders(@job.value, offered)
+    sound_rounds_have_good_orders(@job.value, round)
+  }
+
   if (round.order.size, -round.seconds) <= (@best.order.size, -@best.seconds) { return none }
   @best = round
   @number += 1

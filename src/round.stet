@@ -1,5 +1,7 @@
 // A round as the caller sees it, and the rules that it has to keep. Whatever chooses the order of
 // the stops only proposes it, and `Round.of` decides.
+part proofs/round
+
 import json { Json }
 import ./job { Job, depot }
 
@@ -46,9 +48,46 @@ pub spec fn Round.beats(self, other: Round) -> Bool {
   @order.size > other.order.size or (@order.size == other.order.size and @seconds < other.seconds)
 }
 
+// When a van that makes these deliveries can leave the last of them, or none if it misses a window.
+pub spec fn free_at(job: Job, order: [Int]) -> Int? {
+  claim if result is not none {
+    every stop in order { 1 <= stop <= job.stops.size }
+  }
+
+  number = order.last() else return job.start
+  if not (1 <= number <= job.stops.size) { return none }
+  earlier = order[..order.size - 1]
+  left = try free_at(job, earlier)
+  stop = job.stops[number - 1]
+  begins = max(left + job.travel[earlier.last() else depot][number], Int(stop.opens))
+  if begins <= stop.closes { begins + stop.service } else { none }
+}
+
+// When the van is back from these deliveries, or none if it misses a window or the end of its
+// shift.
+pub spec fn back_at(job: Job, order: [Int]) -> Int? {
+  left = try free_at(job, order)
+  back = left + job.travel[order.last() else depot][depot]
+  if back <= job.end { back } else { none }
+}
+
+// The order repeats no stop, and the van can keep to it.
+pub spec fn is_good_order(job: Job, order: [Int]) -> Bool {
+  back_at(job, order) is not none and every stop in 1..=job.stops.size { order.count_of(stop) <= 1 }
+}
+
+// So `Round.of` turns away no order that any sound round has.
+pub proof fn sound_rounds_have_good_orders(job: Job, round: Round) {
+  require round.is_sound(job)
+  claim is_good_order(job, round.order) and back_at(job, round.order) == job.start + round.seconds
+
+  sound_round_is_driven(job, round, round.order.size)
+}
+
 // Returns the round that serves these stops in this order, or none if it would break a rule.
 pub fn Round.of(job: Job, order: [Int]) -> Round? {
   claim if result is some(round) { round.order == order and round.is_sound(job) }
+  claim (result is not none) == is_good_order(job, order)
 
   var is_served = List.filled(job.stops.size + 1, false), times = List<Int>()
   var place = depot, now = Int(job.start)
@@ -57,6 +96,12 @@ pub fn Round.of(job: Job, order: [Int]) -> Round? {
     invariant place == if done == 0 { depot } else { order[done - 1] }
     invariant now
       == if done == 0 { Int(job.start) } else { times[done - 1] + job.stop(place).service }
+    invariant free_at(job, order[..done]) == now
+
+    prove order[..done + 1][..done] == order[..done]
+    prove if free_at(job, order[..done + 1]) is none { free_at(job, order) is none } by {
+      lateness_is_never_made_up(job, order, done + 1)
+    }
 
     if not (1 <= number <= job.stops.size) or is_served[number] { return none }
     stop = job.stop(number)
