@@ -14,6 +14,7 @@ pub type Call {
 
 pub fn Call.new(id: CallId, take job: Job, deadline: MonotonicTime, order: [Int]) -> Call {
   claim result.id == id and result.job.value == old job and result.deadline == deadline
+  claim result.best.order == order and result.number == 1
 
   best = checked(job, order)
   Call { id, job: Frozen.of(job), deadline, best }

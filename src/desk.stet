@@ -12,6 +12,7 @@ pub type Desk { open: List<Open> = [] }
   claim every i in 0..@open.size {
     every j in 0..i { @open[i].call.id != @open[j].call.id }
   }
+  claim @open.size <= max_open_calls
 
 data Open { call: Call, search: Search, share: Share }
 
@@ -21,12 +22,30 @@ pub fn Desk.new() -> Desk { Desk {} }
 
 pub fn Desk.is_empty(self) -> Bool { @open.is_empty() }
 
+pub spec fn Desk.has_call(self, id: CallId) -> Bool {
+  any open in @open { open.call.id == id }
+}
+
 fn Desk.position(self, id: CallId) -> Int? { @open.find_where(open => open.call.id == id) }
 
 fn refusal(call: CallId, reason: Refusal) -> Reply { :refused(Refused { call, reason }) }
 
 // Opens a call, and returns its first round.
 pub fn Desk.plan(edit self, take plan: Plan, now: MonotonicTime) -> Reply {
+  claim if (old self).has_call((old plan).call) {
+    result == refusal((old plan).call, :call_in_use) and identical(self, old self)
+  } else if (old @open).size == max_open_calls {
+    result == refusal((old plan).call, :too_many_calls) and identical(self, old self)
+  } else {
+    @open.last() is some(opened)
+      and identical(@open, old @open + [opened])
+      and opened.call.id == (old plan).call
+      and opened.call.job.value == (old plan).job
+      and opened.call.deadline == now + Duration.from_ms((old plan).deadline_ms)
+      and opened.call.number == 1
+      and result == :update(opened.call.latest_update())
+  }
+
   if @position(plan.call) is not none { return refusal(plan.call, :call_in_use) }
   if @open.size >= max_open_calls { return refusal(plan.call, :too_many_calls) }
 
@@ -47,11 +66,21 @@ pub fn Desk.accept(edit self, id: CallId) -> Reply {
     if open.call.id == id { result == :done(open.call.last_word(:accepted)) }
   }
 
+  claim if not (old self).has_call(id) { result == refusal(id, :no_such_call) }
+
   at = @position(id) else return refusal(id, :no_such_call)
   :done(@open.remove(at).call.last_word(:accepted))
 }
 
-pub fn Desk.next_deadline(self) -> MonotonicTime? { @open.map(open => open.call.deadline).min() }
+pub fn Desk.next_deadline(self) -> MonotonicTime? {
+  claim (result is none) == @open.is_empty()
+  claim if result is some(next) {
+    (any open in @open { open.call.deadline == next })
+      and every open in @open { next <= open.call.deadline }
+  }
+
+  @open.map(open => open.call.deadline).min()
+}
 
 pub fn Desk.end_overdue(edit self, now: MonotonicTime) -> List<Reply> {
   claim every open in @open { open.call.deadline > now }
@@ -73,6 +102,9 @@ pub fn Desk.end_overdue(edit self, now: MonotonicTime) -> List<Reply> {
 
 // Ends every call, because the connection is about to close.
 pub fn Desk.end_all(edit self) -> List<Reply> {
+  claim @open.is_empty() and result.size == (old @open).size
+  claim every i, open in old @open { result[i] == :done(open.call.last_word(:closing)) }
+
   replace(edit @open, []).map(open => Reply.done(open.call.last_word(:closing)))
 }
 
