@@ -1,7 +1,7 @@
 // What one call has been told. Every round that's sent comes from here.
 import ./job { Job }
-import ./protocol { CallId, Done, Ending, Update }
-import ./round { Round, sound_rounds_have_good_orders }
+import ./protocol { CallId, Done, Ending, Reply, Update }
+import ./round { Round, back_at, sound_rounds_have_good_orders }
 
 pub type Call {
   pub readonly id: CallId,
@@ -51,10 +51,14 @@ pub fn Call.offer(edit self, order: [Int]) -> Update? {
     if offered.order == order and offered.is_sound(@job.value) { not offered.beats(@best) }
   }
 
+  claim (result is not none) == is_better(@job.value, order, (old @best).order)
+
   // She never loses a delivery to an update, however much time that would save.
   claim @best.order.size >= (old @best).order.size
 
   round = checked(@job.value, order)
+  proof sound_rounds_have_good_orders(@job.value, round)
+  proof sound_rounds_have_good_orders(@job.value, @best)
   prove every offered: Round {
     if offered.order == order and offered.is_sound(@job.value) { offered.seconds == round.seconds }
   } by {
@@ -66,6 +70,66 @@ pub fn Call.offer(edit self, order: [Int]) -> Update? {
   @best = round
   @number += 1
   @latest_update()
+}
+
+// It serves more stops, or as many and gets the van back sooner.
+spec fn is_better(job: Job, order: [Int], other: [Int]) -> Bool {
+  order.size > other.size
+    or (order.size == other.size
+      and back_at(job, order) is some(back)
+      and back_at(job, other) is some(other_back)
+      and back < other_back)
+}
+
+// Those of `orders` that are better than `best`, and than every order before them.
+spec fn improvements(job: Job, best: [Int], orders: [List<Int>]) -> [List<Int>] {
+  last = orders.last() else return []
+  earlier = improvements(job, best, orders[..orders.size - 1])
+  if is_better(job, last, earlier.last() else best) { earlier + [last] } else { earlier }
+}
+
+// The replies are the updates that take `was` to this call, and each beats the one before it.
+pub spec fn Call.follows(self, was: Call, replies: [Reply]) -> Bool {
+  @id == was.id
+    and @job == was.job
+    and @deadline == was.deadline
+    and @number == was.number + replies.size
+    and @best == was.best_after(replies, replies.size)
+    and every i, reply in replies {
+      reply is :update(update)
+        and update.call == was.id
+        and update.number == was.number + i + 1
+        and update.round.is_sound(was.job.value)
+        and update.round.beats(was.best_after(replies, i))
+    }
+}
+
+// The best round that she knows of, once she has read `count` of these replies.
+spec fn Call.best_after(self, replies: [Reply], count: Int) -> Round {
+  if replies.get(count - 1) is some(:update(update)) { update.round } else { @best }
+}
+
+// There's one reply for each of `orders` that improves on all before it, and none for the others.
+pub spec fn Call.is_owed(self, replies: [Reply], orders: [List<Int>]) -> Bool {
+  owed = improvements(@job.value, @best.order, orders)
+  replies.size == owed.size
+    and every i, reply in replies { reply is :update(update) and update.round.order == owed[i] }
+}
+
+// Offers each order in turn, and returns the updates to send.
+pub fn Call.offer_each(edit self, orders: [List<Int>]) -> List<Reply> {
+  claim @follows(old self, result) and (old self).is_owed(result, orders)
+
+  var replies = List<Reply>()
+  for done, order in orders {
+    invariant @follows(old self, replies)
+    invariant (old self).is_owed(replies, orders[..done])
+
+    prove orders[..done + 1][..done] == orders[..done]
+    if @offer(order) is some(update) { replies.push(:update(update)) }
+  }
+
+  replies
 }
 
 pub fn Call.last_word(self, reason: Ending) -> Done {

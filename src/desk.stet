@@ -128,16 +128,22 @@ pub fn Desk.search(self, id: CallId) -> Progress {
 
 // Keeps a slice's work, and returns an update for each better round in it.
 pub fn Desk.record(edit self, take progress: Progress) -> List<Reply> {
+  claim @open.size == (old @open).size
+  claim every i, was in old @open {
+    if was.call.id == (old progress).id {
+      @open[i].call.follows(was.call, result)
+        and was.call.is_owed(result, (old progress).found)
+        and identical(@open[i].search, (old progress).search)
+    } else {
+      identical(@open[i], was)
+    }
+  }
+
   Progress { id, search, found } = take progress
   most_spent = @most_spent()
   edit open = @open[@position(id) else panic("no call ends during its own slice")]
   open.search = search
-
-  var replies = List<Reply>()
-  for order in found {
-    if open.call.offer(order) is some(update) { replies.push(:update(update)) }
-  }
-
+  replies = open.call.offer_each(found)
   open.share.charge_slice(has_improved: not replies.is_empty(), most_spent)
   replies
 }
