@@ -3,7 +3,7 @@
 import ./call { Call }
 import ./protocol { CallId, Ending, Plan, Refusal, Refused, Reply }
 import ./search { Search }
-import ./share { Share }
+import ./share { Share, most_credit }
 
 const max_open_calls = 100
 
@@ -110,6 +110,20 @@ pub fn Desk.end_all(edit self) -> List<Reply> {
 
 // Returns up to `count` calls whose searches should run next.
 pub fn Desk.next_to_search(self, count: Size) -> List<CallId> {
+  claim result.size == min(count, @open.count(open => open.is_searching()))
+  claim every id in result {
+    any open in @open { open.call.id == id and open.is_searching() }
+  }
+
+  // A call only waits for those that have spent no more than it has.
+  claim every waiting in @open {
+    every chosen in @open {
+      if waiting.is_searching() and not result.has(waiting.call.id) and result.has(chosen.call.id) {
+        chosen.share.spent <= waiting.share.spent
+      }
+    }
+  }
+
   searching = List.filled_by(@open.size, at => at).filter(at => @open[at].is_searching())
   searching.sorted_by(at => @open[at].share.spent).first_items(count).map(at => @open[at].call.id)
 }
@@ -136,6 +150,15 @@ pub fn Desk.record(edit self, take progress: Progress) -> List<Reply> {
         and identical(@open[i].search, (old progress).search)
     } else {
       identical(@open[i], was)
+    }
+  }
+
+  // No call can go on having slices while another waits. Each one adds to what it has spent, and
+  // leaves it only a little behind any other call.
+  claim every i, was in old @open {
+    if was.call.id == (old progress).id {
+      @open[i].share.spent > was.share.spent
+        and every other in old @open { @open[i].share.spent > other.share.spent - most_credit }
     }
   }
 
