@@ -38,8 +38,8 @@ fn cost_of(whole: Stretch) -> Cost { Cost { back_at: whole.earliest_end, busy: w
 // Works out `heads` and `tails` again after `places` has changed.
 fn Route.measure(edit self, job: Job) {
   last = @places.size - 1
-  @heads = List.filled(last + 1, stretch.leaving_depot(job))
-  @tails = List.filled(last + 1, stretch.back_at_depot(job))
+  @heads = List.filled(last + 1, stretch.at_depot(job))
+  @tails = List.filled(last + 1, stretch.at_depot(job))
   for at in 1..last { @heads[at] = joined(job, @heads[at - 1], @visit(job, at)) }
   for at in reverse 1..last { @tails[at] = joined(job, @visit(job, at), @tails[at + 1]) }
 
