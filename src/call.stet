@@ -1,7 +1,7 @@
 // What one call has been told. Every round that's sent comes from here.
 import ./job { Job }
 import ./protocol { CallId, Done, Ending, Reply, Update }
-import ./round { Round, back_at, sound_rounds_have_good_orders }
+import ./round { Round, back_at, is_good_order, sound_rounds_have_good_orders }
 
 pub type Call {
   pub readonly id: CallId,
@@ -13,6 +13,7 @@ pub type Call {
   claim @best.is_sound(@job.value)
 
 pub fn Call.new(id: CallId, take job: Job, deadline: MonotonicTime, order: [Int]) -> Call {
+  proved require is_good_order(job, order)
   claim result.id == id and result.job.value == old job and result.deadline == deadline
   claim result.best.order == order and result.number == 1
 
@@ -21,6 +22,7 @@ pub fn Call.new(id: CallId, take job: Job, deadline: MonotonicTime, order: [Int]
 }
 
 fn checked(job: Job, order: [Int]) -> Round {
+  proved require is_good_order(job, order)
   claim result.order == order and result.is_sound(job)
 
   Round.of(job, order) else panic("the search only proposes orders that keep the rules")
@@ -34,6 +36,7 @@ pub fn Call.latest_update(self) -> Update {
 
 // Makes this order the call's best round if it beats that, and returns the update to send.
 pub fn Call.offer(edit self, order: [Int]) -> Update? {
+  proved require is_good_order(@job.value, order)
   claim @id == old @id and @job == old @job and @deadline == old @deadline
   claim if result is some(update) {
     update.round == @best
@@ -118,6 +121,7 @@ pub spec fn Call.is_owed(self, replies: [Reply], orders: [List<Int>]) -> Bool {
 
 // Offers each order in turn, and returns the updates to send.
 pub fn Call.offer_each(edit self, orders: [List<Int>]) -> List<Reply> {
+  proved require every order in orders { is_good_order(@job.value, order) }
   claim @follows(old self, result) and (old self).is_owed(result, orders)
 
   var replies = List<Reply>()

@@ -2,6 +2,7 @@
 // the replies to send.
 import ./call { Call }
 import ./protocol { CallId, Ending, Plan, Refusal, Refused, Reply }
+import ./round { is_good_order }
 import ./search { Search }
 import ./share { Share, most_credit }
 
@@ -13,6 +14,7 @@ pub type Desk { open: List<Open> = [] }
     every j in 0..i { @open[i].call.id != @open[j].call.id }
   }
   claim @open.size <= max_open_calls
+  claim every open in @open { open.search.is_for(open.call.job.value) }
 
 data Open { call: Call, search: Search, share: Share }
 
@@ -133,7 +135,19 @@ fn Desk.most_spent(self) -> Int { @open.map(open => open.share.spent).max() else
 // A slice of one call's search. It's worked out on a copy, so it can be dropped at a deadline.
 pub type Progress { id: CallId, search: Search, found: List<List<Int>> }
 
+// The progress was made on the job of a call that's still open.
+pub spec fn Desk.can_record(self, progress: Progress) -> Bool {
+  any open in @open {
+    open.call.id == progress.id
+      and progress.search.is_for(open.call.job.value)
+      and every order in progress.found { is_good_order(open.call.job.value, order) }
+  }
+}
+
 pub fn Desk.search(self, id: CallId) -> Progress {
+  proved require @has_call(id)
+  claim result.id == id and @can_record(result)
+
   open = @open[@position(id) else panic("only an open call is searched")]
   var search = copy open.search
   found = search.run_slice(open.call.job.value)
@@ -142,6 +156,11 @@ pub fn Desk.search(self, id: CallId) -> Progress {
 
 // Keeps a slice's work, and returns an update for each better round in it.
 pub fn Desk.record(edit self, take progress: Progress) -> List<Reply> {
+  proved require @can_record(progress)
+  claim every other: Progress {
+    if (old self).can_record(other) { @can_record(other) }
+  }
+
   claim @open.size == (old @open).size
   claim every i, was in old @open {
     if was.call.id == (old progress).id {

@@ -1,8 +1,11 @@
 // The search's working copy of a round, and the changes that it can make. Each change keeps every
 // window, or else isn't made.
+part proofs/route
+
 import random
 import ./job { Job, depot }
-import ./stretch { Stretch }
+import ./round { is_good_order }
+import ./stretch { Stretch, can_visit, join, span, span_agrees_with_driving, spans_join }
 
 const longest_move = 3  // Up to this many stops in a row are moved together.
 
@@ -20,9 +23,25 @@ pub data Cost is Ordered { back_at: Int, busy: Int }
 // A position in `places` that a change involves, and what the route would cost afterward.
 data Choice { at: Int, cost: Cost }
 
+// The van can keep to it, and each stop is either in it or unplaced, just once.
+pub spec fn Route.is_sound(self, job: Job) -> Bool {
+  @is_on_time(job) and lists_each_stop_once(job, @places, @unplaced)
+}
+
 // Builds a first route, trying the stops whose windows close soonest first.
 pub fn Route.new(job: Job) -> Route {
-  unplaced = List.filled_by(job.stops.size, i => i + 1).sorted_by(stop => job.stop(stop).closes)
+  claim result.is_sound(job)
+
+  stops = List.filled_by(job.stops.size, i => i + 1)
+  prove stops == range_list(1, job.stops.size + 1)
+  unplaced = stops.sorted_by(stop => job.stop(stop).closes)
+  proof spans_join(job, [depot], [depot])
+  proof numbers_are_listed_once(job.stops.size)
+  prove is_permutation(unplaced, range_list(1, job.stops.size + 1))
+  prove every stop: Int { unplaced.count_of(stop) == Int(1 <= stop <= job.stops.size) } by {
+    permutation_count_of(unplaced, range_list(1, job.stops.size + 1), stop)
+  }
+
   var route = Route { places: [depot, depot], heads: [], tails: [], unplaced }
   route.measure(job)
   route.fill(job)
@@ -37,17 +56,35 @@ fn cost_of(whole: Stretch) -> Cost { Cost { back_at: whole.earliest_end, busy: w
 
 // Works out `heads` and `tails` again after `places` has changed.
 fn Route.measure(edit self, job: Job) {
+  proved require is_tour(job, @places)
+  claim @is_on_time(job) and @places == old @places and @unplaced == old @unplaced
+
   last = @places.size - 1
   @heads = List.filled(last + 1, stretch.at_depot(job))
   @tails = List.filled(last + 1, stretch.at_depot(job))
-  for at in 1..last { @heads[at] = joined(job, @heads[at - 1], @visit(job, at)) }
-  for at in reverse 1..last { @tails[at] = joined(job, @visit(job, at), @tails[at + 1]) }
+  prove @places[..1] == [depot] and @places[last..] == [depot]
+  for at in 1..last {
+    invariant every i in 0..at { @heads[i].covers(job, @places[..i + 1]) }
 
+    proof run_grows(job, @places, 0, at + 1)
+    @heads[at] = joined(job, @heads[at - 1], @visit(job, at))
+  }
+
+  for at in reverse 1..last {
+    invariant every i in at..last + 1 { @tails[i].covers(job, @places[i..]) }
+
+    proof run_grows(job, @places, at, last + 1)
+    @tails[at] = joined(job, @visit(job, at), @tails[at + 1])
+  }
+
+  proof run_grows(job, @places, 0, last + 1)
   @tails[0] = joined(job, @heads[0], @tails[1])
   @heads[last] = @tails[0]
 }
 
 inline fn joined(job: Job, first: Stretch, second: Stretch) -> Stretch {
+  proved require join(job, first.as_span(), second.as_span()).is_possible
+
   first.then(job, second) else panic("every change keeps the windows")
 }
 
@@ -68,9 +105,20 @@ inline fn cheaper(
 }
 
 fn Route.cheapest_slot(self, job: Job, stop: Int) -> Choice? {
+  proved require @is_on_time(job)
+  claim if result is some(slot) {
+    1 <= slot.at < @places.size and can_visit(job, inserted(@places, slot.at, stop))
+  }
+
   visit = stretch.visiting(job, stop)
   var best: Choice? = none
   for at in 1..@places.size {
+    invariant if best is some(slot) {
+      1 <= slot.at < at and can_visit(job, inserted(@places, slot.at, stop))
+    }
+
+    proof three_join(job, @places[..at], [stop], @places[at..])
+
     if @heads[at - 1].earliest_end > visit.latest_start { break }
     if @tails[at].latest_start < visit.earliest_end { continue }
     best = cheaper(job, best, at, @heads[at - 1], visit, @tails[at])
@@ -82,11 +130,20 @@ fn Route.cheapest_slot(self, job: Job, stop: Int) -> Choice? {
 // Slots in unplaced stops, in their order, until none fits. A detour can be quicker than the direct
 // way, so a stop that didn't fit is tried again once another has gone in.
 pub fn Route.fill(edit self, job: Job) {
+  proved require @is_sound(job)
+  claim @is_sound(job)
+
   loop {
+    invariant @is_sound(job)
+
     waiting = replace(edit @unplaced, [])
-    for stop in waiting {
+    for done, stop in waiting {
+      invariant @is_on_time(job) and lists_each_stop_once(job, @places, @unplaced + waiting[done..])
+
       if @cheapest_slot(job, stop) is some(slot) {
+        spec after = inserted(@places, slot.at, stop)
         @places.insert(slot.at, stop)
+        prove @places == after
         @measure(job)
       } else {
         @unplaced.push(stop)
@@ -100,45 +157,89 @@ pub fn Route.fill(edit self, job: Job) {
 // Makes each change that lowers the cost and begins at this stop or just after it. It does nothing
 // for a stop that's unplaced.
 pub fn Route.improve_around(edit self, job: Job, stop: Int) {
-  for length in 1..=longest_move { @move_run(job, @places.find(stop) else return, length) }
+  proved require @is_sound(job), stop != depot
+  claim @is_sound(job)
+
+  for length in 1..=longest_move {
+    invariant @is_sound(job)
+
+    @move_run(job, @places.find(stop) else return, length)
+  }
+
   for offset in 0..=1 {
+    invariant @is_sound(job)
+
     @reverse_from(job, (@places.find(stop) else return) + offset)
   }
 }
 
 // Moves the `length` stops that begin at `from` to the best place for them, if that's cheaper.
 fn Route.move_run(edit self, job: Job, from: Int, length: Int) {
+  proved require @is_sound(job), from >= 1, length >= 1
+  claim @is_sound(job)
+
   end = from + length
   if end >= @places.size { return }
 
   var run = @visit(job, from)
-  for at in from + 1..end { run = joined(job, run, @visit(job, at)) }
+  prove @places[from..from + 1] == [@places[from]]
+  for at in from + 1..end {
+    invariant run.covers(job, @places[from..at])
+
+    proof run_grows(job, @places, from, at + 1)
+    run = joined(job, run, @visit(job, at))
+  }
 
   var best: Choice? = none, head = @heads[from - 1], tail = @tails[end]
   for at in end..@places.size - 1 {
+    invariant head.covers(job, @places[..from] + @places[end..at])
+    invariant if best is some(choice) { can_move(job, @places, from, end, choice.at) }
+
+    prove @places[..from] + @places[end..at + 1]
+      == @places[..from] + @places[end..at] + [@places[at]]
+    proof spans_join(job, @places[..from] + @places[end..at], [@places[at]])
+    proof three_join(
+      job,
+      @places[..from] + @places[end..at + 1],
+      @places[from..end],
+      @places[at + 1..],
+    )
+
     head = head.then(job, @visit(job, at)) else break
     if head.earliest_end > run.latest_start { break }
     best = cheaper(job, best, at, head, run, @tails[at + 1])
   }
 
   for at in reverse 1..from {
+    invariant tail.covers(job, @places[at..from] + @places[end..])
+    invariant if best is some(choice) { can_move(job, @places, from, end, choice.at) }
+
+    prove @places[at..from] + @places[end..]
+      == [@places[at]] + (@places[at + 1..from] + @places[end..])
+    proof spans_join(job, [@places[at]], @places[at + 1..from] + @places[end..])
+    proof three_join(job, @places[..at], @places[from..end], @places[at..from] + @places[end..])
+
     tail = @visit(job, at).then(job, tail) else break
     if tail.latest_start < run.earliest_end { break }
     best = cheaper(job, best, at, @heads[at - 1], run, tail)
   }
 
   passed = @gain(best) else return
+  spec after = moved(@places, from, end, passed)
   if passed < from {
     swap_parts(edit @places[passed..end], from - passed)
   } else {
     swap_parts(edit @places[from..passed + 1], length)
   }
 
+  prove @places == after
   @measure(job)
 }
 
 // Puts the first `count` items after the others.
 fn swap_parts(edit items: [Int], count: Int) {
+  claim items == (old items)[count..] + (old items)[..count]
+
   items[..count].reverse()
   items[count..].reverse()
   items.reverse()
@@ -146,16 +247,31 @@ fn swap_parts(edit items: [Int], count: Int) {
 
 // Reverses the best stretch that begins at `from`, if that's cheaper.
 fn Route.reverse_from(edit self, job: Job, from: Int) {
+  proved require @is_sound(job), from >= 1
+  claim @is_sound(job)
+
   if from >= @places.size - 1 { return }
 
   var best: Choice? = none, reversed = @visit(job, from)
+  prove @places[from..from + 1].reversed() == [@places[from]]
   for at in from + 1..@places.size - 1 {
+    invariant reversed.covers(job, @places[from..at].reversed())
+    invariant if best is some(choice) {
+      from < choice.at < at and can_visit(job, turned(@places, from, choice.at))
+    }
+
+    prove @places[from..at + 1].reversed() == [@places[at]] + @places[from..at].reversed()
+    proof spans_join(job, [@places[at]], @places[from..at].reversed())
+    proof three_join(job, @places[..from], @places[from..at + 1].reversed(), @places[at + 1..])
+
     reversed = @visit(job, at).then(job, reversed) else break
     best = cheaper(job, best, at, @heads[from - 1], reversed, @tails[at + 1])
   }
 
   last = @gain(best) else return
+  spec after = turned(@places, from, last)
   @places[from..last + 1].reverse()
+  prove @places == after
   @measure(job)
 }
 
@@ -167,20 +283,31 @@ fn Route.gain(self, choice: Choice?) -> Int? {
 // Takes out the `length` stops that begin at index `from` of `order`. It leaves them in if the van
 // would be late without them, as it can be when they're a short cut.
 pub fn Route.take_out(edit self, job: Job, from: Int, length: Int) {
+  proved require @is_sound(job), from >= 0, length >= 1, from + length <= @order().size
+  claim @is_sound(job)
+
   if @heads[from].then(job, @tails[from + length + 1]) is none { return }
 
+  proof spans_join(job, @places[..from + 1], @places[from + length + 1..])
+  spec after = @places[..from + 1] + @places[from + length + 1..]
   @unplaced.extend(@places[from + 1..from + length + 1])
   @places.remove_range(from + 1, from + length + 1)
+  prove @places == after
   @measure(job)
 }
 
 // Fills the route in a random order, or else roughly with the cheapest stops first. The first finds
 // room for awkward stops, and the second serves more of them when they can't all fit.
 pub fn Route.refill(edit self, job: Job, edit rng: random.Rng) {
+  proved require @is_sound(job)
+  claim @is_sound(job)
+
   rng.shuffle(edit @unplaced)
   if rng.chance(0.5) {
     var ranked = List<(F64, Int)>()
-    for stop in @unplaced {
+    for done, stop in @unplaced {
+      invariant ranked.map(((_, each)) => each) == @unplaced[..done]
+
       slot = @cheapest_slot(job, stop)
       extra = if slot is some(found) {
         F64(found.cost.busy - @cost().busy)
@@ -191,7 +318,9 @@ pub fn Route.refill(edit self, job: Job, edit rng: random.Rng) {
       ranked.push((extra * (0.5 + 0.5 * rng.float()), stop))
     }
 
+    spec shuffled = @unplaced
     @unplaced = ranked.sorted_by(((extra, _)) => extra).map(((_, stop)) => stop)
+    prove is_permutation(@unplaced, shuffled)
   }
 
   @fill(job)

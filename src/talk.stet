@@ -5,7 +5,7 @@ import net
 import tasks
 import server/config
 import server/listener
-import ./desk { Desk }
+import ./desk { Desk, Progress }
 import ./lines { Lines }
 import ./protocol { CallId, Farewell, Goodbye, Refused, Reply }
 
@@ -80,13 +80,30 @@ fn answer(edit desk: Desk, line: [u8]) -> Reply {
 
 // Runs a slice of each search on the helper threads, but never waits for them past a deadline.
 fn search(edit desk: Desk, ids: [CallId], deadline: MonotonicTime) -> List<Reply> {
+  proved require every id in ids { desk.has_call(id) }
+
   slices = tasks.limit_waits(deadline - Clock.monotonic(), () => {
-    tasks.map(ids, id => cores.compute(() => desk.search(id)))
+    tasks.map(ids, id => search_on_helper(desk, id))
   })
 
   var replies = List<Reply>()
-  for slice in take slices { replies.append(desk.record(slice else continue)) }
+  spec computed = slices
+  for slice in take slices {
+    invariant every each in computed {
+      if each is some(progress) { desk.can_record(progress) }
+    }
+
+    replies.append(desk.record(slice else continue))
+  }
+
   replies
+}
+
+fn search_on_helper(desk: Desk, id: CallId) -> Progress? {
+  proved require desk.has_call(id)
+  claim if result is some(progress) { desk.can_record(progress) }
+
+  cores.compute(() => desk.search(id))
 }
 
 fn send(edit connection: listener.Connection, replies: [Reply]) {

@@ -1,0 +1,105 @@
+// What a route's changes rely on, and the lemmas that cut a list of places up and put it together.
+part of route
+
+// The van can go round these places, from the depot and back to it.
+spec fn is_tour(job: Job, places: [Int]) -> Bool {
+  places.size >= 2
+    and places[0] == depot
+    and places[places.size - 1] == depot
+    and can_visit(job, places)
+}
+
+// The van can keep to it, and its heads and tails are up to date.
+spec fn Route.is_on_time(self, job: Job) -> Bool {
+  is_tour(job, @places)
+    and @heads.size == @places.size
+    and @tails.size == @places.size
+    and (every i, head in @heads { head.covers(job, @places[..i + 1]) })
+    and every i, tail in @tails { tail.covers(job, @places[i..]) }
+}
+
+// The depot is there twice, and nothing else is but the job's stops.
+spec fn lists_each_stop_once(job: Job, places: [Int], unplaced: [Int]) -> Bool {
+  every place: Int {
+    places.count_of(place) + unplaced.count_of(place)
+      == if place == depot { 2 } else { Int(1 <= place <= job.stops.size) }
+  }
+}
+
+proof fn numbers_are_listed_once(count: Int) {
+  require count >= 0
+  claim every n: Int { range_list(1, count + 1).count_of(n) == Int(1 <= n <= count) }
+
+  if count > 0 {
+    numbers_are_listed_once(count - 1)
+    prove range_list(1, count + 1) == range_list(1, count) + [count]
+  }
+}
+
+pub proof fn sound_route_has_good_order(job: Job, route: Route) {
+  require route.is_sound(job)
+  claim is_good_order(job, route.order())
+
+  order = route.order()
+  prove route.places == [depot] + order + [depot]
+  prove order.count_of(depot) == 0
+  span_agrees_with_driving(job, order)
+}
+
+proof fn splits(job: Job, places: [Int], at: Int) {
+  require 0 < at < places.size
+  claim span(job, places) == join(job, span(job, places[..at]), span(job, places[at..]))
+
+  prove places == places[..at] + places[at..]
+
+  spans_join(job, places[..at], places[at..])
+}
+
+// Any run of a possible tour is possible, and can be built up from either end.
+proof fn run_grows(job: Job, places: [Int], from: Int, end: Int) {
+  require can_visit(job, places), 0 <= from, from + 1 < end <= places.size
+  claim can_visit(job, places[from..end])
+  claim span(job, places[from..end])
+    == join(job, span(job, places[from..end - 1]), span(job, [places[end - 1]]))
+  claim span(job, places[from..end])
+    == join(job, span(job, [places[from]]), span(job, places[from + 1..end]))
+
+  if end < places.size { splits(job, places, end) } else { prove places[..end] == places }
+  if from > 0 { splits(job, places[..end], from) }
+  prove places[..end][from..] == places[from..end]
+  prove places[from..end] == places[from..end - 1] + [places[end - 1]]
+  spans_join(job, places[from..end - 1], [places[end - 1]])
+  prove places[from..end] == [places[from]] + places[from + 1..end]
+  spans_join(job, [places[from]], places[from + 1..end])
+}
+
+proof fn three_join(job: Job, head: [Int], middle: [Int], tail: [Int]) {
+  require head.size > 0, middle.size > 0, tail.size > 0
+  claim span(job, head + middle + tail)
+    == join(job, join(job, span(job, head), span(job, middle)), span(job, tail))
+
+  spans_join(job, head, middle)
+  spans_join(job, head + middle, tail)
+}
+
+spec fn inserted(places: [Int], at: Int, stop: Int) -> [Int] {
+  places[..at] + [stop] + places[at..]
+}
+
+// The run from `from` up to `end` has gone past the place at `passed`.
+spec fn moved(places: [Int], from: Int, end: Int, passed: Int) -> [Int] {
+  if passed < from {
+    places[..passed] + places[from..end] + (places[passed..from] + places[end..])
+  } else {
+    places[..from] + places[end..passed + 1] + places[from..end] + places[passed + 1..]
+  }
+}
+
+spec fn can_move(job: Job, places: [Int], from: Int, end: Int, passed: Int) -> Bool {
+  (1 <= passed < from or end <= passed < places.size - 1)
+    and can_visit(job, moved(places, from, end, passed))
+}
+
+spec fn turned(places: [Int], from: Int, last: Int) -> [Int] {
+  places[..from] + places[from..last + 1].reversed() + places[last + 1..]
+}
