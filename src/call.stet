@@ -1,7 +1,9 @@
 // What one call has been told. Every round that's sent comes from here.
 import ./job { Job }
 import ./protocol { CallId, Done, Ending, Reply, Update }
-import ./round { Round, back_at, is_good_order, sound_rounds_have_good_orders }
+import ./round {
+  Round, back_at, is_fit_to_send, is_good_order, leaves_no_room, sound_rounds_have_good_orders,
+}
 
 pub type Call {
   pub readonly id: CallId,
@@ -11,9 +13,10 @@ pub type Call {
   pub readonly number: Int = 1,  // which update `best` is
 }
   claim @best.is_sound(@job.value)
+  claim leaves_no_room(@job.value, @best.order)
 
 pub fn Call.new(id: CallId, take job: Job, deadline: MonotonicTime, order: [Int]) -> Call {
-  proved require is_good_order(job, order)
+  proved require is_fit_to_send(job, order)
   claim result.id == id and result.job.value == old job and result.deadline == deadline
   claim result.best.order == order and result.number == 1
 
@@ -36,7 +39,7 @@ pub fn Call.latest_update(self) -> Update {
 
 // Makes this order the call's best round if it beats that, and returns the update to send.
 pub fn Call.offer(edit self, order: [Int]) -> Update? {
-  proved require is_good_order(@job.value, order)
+  proved require is_fit_to_send(@job.value, order)
   claim @id == old @id and @job == old @job and @deadline == old @deadline
   claim if result is some(update) {
     update.round == @best
@@ -103,6 +106,7 @@ pub spec fn Call.follows(self, was: Call, replies: [Reply]) -> Bool {
         and update.call == was.id
         and update.number == was.number + i + 1
         and update.round.is_sound(was.job.value)
+        and leaves_no_room(was.job.value, update.round.order)
         and update.round.beats(was.best_after(replies, i))
     }
 }
@@ -121,7 +125,7 @@ pub spec fn Call.is_owed(self, replies: [Reply], orders: [List<Int>]) -> Bool {
 
 // Offers each order in turn, and returns the updates to send.
 pub fn Call.offer_each(edit self, orders: [List<Int>]) -> List<Reply> {
-  proved require every order in orders { is_good_order(@job.value, order) }
+  proved require every order in orders { is_fit_to_send(@job.value, order) }
   claim @follows(old self, result) and (old self).is_owed(result, orders)
 
   var replies = List<Reply>()

@@ -2,7 +2,7 @@
 // the replies to send.
 import ./call { Call }
 import ./protocol { CallId, Ending, Plan, Refusal, Refused, Reply }
-import ./round { is_good_order }
+import ./round { is_fit_to_send }
 import ./search { Search }
 import ./share { Share, most_credit }
 
@@ -140,7 +140,7 @@ pub spec fn Desk.can_record(self, progress: Progress) -> Bool {
   any open in @open {
     open.call.id == progress.id
       and progress.search.is_for(open.call.job.value)
-      and every order in progress.found { is_good_order(open.call.job.value, order) }
+      and every order in progress.found { is_fit_to_send(open.call.job.value, order) }
   }
 }
 

@@ -76,6 +76,20 @@ pub spec fn is_good_order(job: Job, order: [Int]) -> Bool {
   back_at(job, order) is not none and every stop in 1..=job.stops.size { order.count_of(stop) <= 1 }
 }
 
+// Wherever a stop that's left out was slotted in, the van would be late.
+pub spec fn leaves_no_room(job: Job, order: [Int]) -> Bool {
+  every stop in 1..=job.stops.size {
+    every at in 0..=order.size {
+      order.has(stop) or back_at(job, order[..at] + [stop] + order[at..]) is none
+    }
+  }
+}
+
+// What the search promises of each order that it finds.
+pub spec fn is_fit_to_send(job: Job, order: [Int]) -> Bool {
+  is_good_order(job, order) and leaves_no_room(job, order)
+}
+
 // So `Round.of` turns away no order that any sound round has.
 pub proof fn sound_rounds_have_good_orders(job: Job, round: Round) {
   require round.is_sound(job)

@@ -4,7 +4,7 @@ part proofs/route
 
 import random
 import ./job { Job, depot }
-import ./round { is_good_order }
+import ./round { back_at, is_good_order, leaves_no_room }
 import ./stretch { Stretch, can_visit, join, span, span_agrees_with_driving, spans_join }
 
 const longest_move = 3  // Up to this many stops in a row are moved together.
@@ -28,9 +28,13 @@ pub spec fn Route.is_sound(self, job: Job) -> Bool {
   @is_on_time(job) and lists_each_stop_once(job, @places, @unplaced)
 }
 
+pub spec fn Route.is_full(self, job: Job) -> Bool {
+  every stop in @unplaced { fits_nowhere(job, @places, stop) }
+}
+
 // Builds a first route, trying the stops whose windows close soonest first.
 pub fn Route.new(job: Job) -> Route {
-  claim result.is_sound(job)
+  claim result.is_sound(job) and result.is_full(job)
 
   stops = List.filled_by(job.stops.size, i => i + 1)
   prove stops == range_list(1, job.stops.size + 1)
@@ -110,6 +114,8 @@ fn Route.cheapest_slot(self, job: Job, stop: Int) -> Choice? {
     1 <= slot.at < @places.size and can_visit(job, inserted(@places, slot.at, stop))
   }
 
+  claim if result is none { fits_nowhere(job, @places, stop) }
+
   visit = stretch.visiting(job, stop)
   var best: Choice? = none
   for at in 1..@places.size {
@@ -117,9 +123,22 @@ fn Route.cheapest_slot(self, job: Job, stop: Int) -> Choice? {
       1 <= slot.at < at and can_visit(job, inserted(@places, slot.at, stop))
     }
 
+    invariant if best is none {
+      every tried in 1..at { not can_visit(job, inserted(@places, tried, stop)) }
+    }
+
     proof three_join(job, @places[..at], [stop], @places[at..])
 
-    if @heads[at - 1].earliest_end > visit.latest_start { break }
+    if @heads[at - 1].earliest_end > visit.latest_start {
+      prove every later in at..@places.size {
+        not can_visit(job, inserted(@places, later, stop))
+      } by {
+        too_late_from_here_on(job, @places, at, later, stop)
+      }
+
+      break
+    }
+
     if @tails[at].latest_start < visit.earliest_end { continue }
     best = cheaper(job, best, at, @heads[at - 1], visit, @tails[at])
   }
@@ -131,7 +150,7 @@ fn Route.cheapest_slot(self, job: Job, stop: Int) -> Choice? {
 // way, so a stop that didn't fit is tried again once another has gone in.
 pub fn Route.fill(edit self, job: Job) {
   proved require @is_sound(job)
-  claim @is_sound(job)
+  claim @is_sound(job) and @is_full(job)
 
   loop {
     invariant @is_sound(job)
@@ -139,6 +158,8 @@ pub fn Route.fill(edit self, job: Job) {
     waiting = replace(edit @unplaced, [])
     for done, stop in waiting {
       invariant @is_on_time(job) and lists_each_stop_once(job, @places, @unplaced + waiting[done..])
+      invariant @unplaced.size <= done
+      invariant if @unplaced.size == done { @is_full(job) }
 
       if @cheapest_slot(job, stop) is some(slot) {
         spec after = inserted(@places, slot.at, stop)

@@ -2,8 +2,8 @@
 // alone soon get stuck, so each step first takes a few stops out and puts them back elsewhere.
 import random
 import ./job { Job, depot }
-import ./round { is_good_order }
-import ./route { Route, sound_route_has_good_order }
+import ./round { is_fit_to_send }
+import ./route { Route, full_route_leaves_no_room, sound_route_has_good_order }
 
 const longest_cut = 10
 const patience = 20  // The fruitless steps, for each pair of stops, after which a search gives up.
@@ -32,10 +32,11 @@ pub spec fn Search.is_for(self, job: Job) -> Bool { @current.is_sound(job) }
 
 // The seed is fixed, so a job always gets the same rounds in the same order.
 pub fn Search.new(job: Job) -> Search {
-  claim result.is_for(job) and is_good_order(job, result.order())
+  claim result.is_for(job) and is_fit_to_send(job, result.order())
 
   first = Route.new(job)
   proof sound_route_has_good_order(job, first)
+  proof full_route_leaves_no_room(job, first)
   Search { current: first, best: rank(first), rng: random.new(0) }
 }
 
@@ -44,15 +45,16 @@ pub fn Search.order(self) -> [Int] { @current.order() }
 // Searches for a millisecond or two. Returns each order that beat all those before it.
 pub fn Search.run_slice(edit self, job: Job) -> List<List<Int>> {
   proved require @is_for(job)
-  claim @is_for(job) and every order in result { is_good_order(job, order) }
+  claim @is_for(job) and every order in result { is_fit_to_send(job, order) }
 
   var found = List<List<Int>>(), effort = 0
   while effort < slice_effort and not @is_exhausted(job) {
-    invariant @is_for(job) and every order in found { is_good_order(job, order) }
+    invariant @is_for(job) and every order in found { is_fit_to_send(job, order) }
 
     effort += (@current.order().size + 10) * (@current.unplaced.size + 40)
     trial = @shaken(job)
     proof sound_route_has_good_order(job, trial)
+    proof full_route_leaves_no_room(job, trial)
     @steps += 1
     @fruitless_steps += 1
     if rank(trial) < @best {
@@ -75,7 +77,7 @@ pub fn Search.is_exhausted(self, job: Job) -> Bool {
 // Returns a copy of the current route with up to three stretches cut out, put back and polished.
 fn Search.shaken(edit self, job: Job) -> Route {
   proved require @is_for(job)
-  claim result.is_sound(job) and identical(@current, old @current)
+  claim result.is_sound(job) and result.is_full(job) and identical(@current, old @current)
 
   var trial = copy @current, touched = List<Int>()
   for _ in 0..=@rng.below(3) {

@@ -86,6 +86,55 @@ spec fn inserted(places: [Int], at: Int, stop: Int) -> [Int] {
   places[..at] + [stop] + places[at..]
 }
 
+spec fn fits_nowhere(job: Job, places: [Int], stop: Int) -> Bool {
+  every at in 1..places.size { not can_visit(job, inserted(places, at, stop)) }
+}
+
+// Once the van can't leave a place before a window closes, it can't leave any later place in time.
+proof fn too_late_from_here_on(job: Job, places: [Int], at: Int, later: Int, stop: Int) {
+  require 1 <= at <= later < places.size
+  require span(job, places[..at]).earliest_end > span(job, [stop]).latest_start
+  claim not can_visit(job, inserted(places, later, stop))
+
+  if at < later { splits(job, places[..later], at) }
+  prove places[..later][..at] == places[..at]
+  three_join(job, places[..later], [stop], places[later..])
+}
+
+pub proof fn full_route_leaves_no_room(job: Job, route: Route) {
+  require route.is_sound(job), route.is_full(job)
+  claim leaves_no_room(job, route.order())
+
+  order = route.order()
+  prove every stop in 1..=job.stops.size {
+    every at in 0..=order.size {
+      order.has(stop) or back_at(job, order[..at] + [stop] + order[at..]) is none
+    }
+  } by {
+    left_out_stop_makes_it_late(job, route, stop, at)
+  }
+}
+
+proof fn left_out_stop_makes_it_late(job: Job, route: Route, stop: Int, at: Int) {
+  require route.is_sound(job), route.is_full(job)
+  require 1 <= stop <= job.stops.size, 0 <= at <= route.order().size
+  claim route.order().has(stop)
+    or back_at(job, route.order()[..at] + [stop] + route.order()[at..]) is none
+
+  order = route.order()
+  longer = order[..at] + [stop] + order[at..]
+  sound_route_has_good_order(job, route)
+  prove route.places == [depot] + order + [depot]
+  prove inserted(route.places, at + 1, stop) == [depot] + longer + [depot]
+  span_agrees_with_driving(job, longer)
+  if not order.has(stop) {
+    prove route.places.count_of(stop) == 0
+    prove route.unplaced.count_of(stop) == 1
+    prove route.unplaced.has(stop)
+    prove fits_nowhere(job, route.places, stop)
+  }
+}
+
 // The run from `from` up to `end` has gone past the place at `passed`.
 spec fn moved(places: [Int], from: Int, end: Int, passed: Int) -> [Int] {
   if passed < from {
