@@ -26,6 +26,7 @@ pub fn Call.new(id: CallId, take job: Job, deadline: MonotonicTime, order: [Int]
 
 fn checked(job: Job, order: [Int]) -> Round {
   proved require is_good_order(job, order)
+  claim never panics
   claim result.order == order and result.is_sound(job)
 
   Round.of(job, order) else panic("the search only proposes orders that keep the rules")

@@ -100,6 +100,7 @@ pub proof fn sound_rounds_have_good_orders(job: Job, round: Round) {
 
 // Returns the round that serves these stops in this order, or none if it would break a rule.
 pub fn Round.of(job: Job, order: [Int]) -> Round? {
+  claim never panics
   claim if result is some(round) { round.order == order and round.is_sound(job) }
   claim (result is not none) == is_good_order(job, order)
 

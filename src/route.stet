@@ -34,6 +34,7 @@ pub spec fn Route.is_full(self, job: Job) -> Bool {
 
 // Builds a first route, trying the stops whose windows close soonest first.
 pub fn Route.new(job: Job) -> Route {
+  claim never panics
   claim result.is_sound(job) and result.is_full(job)
 
   stops = List.filled_by(job.stops.size, i => i + 1)
@@ -61,6 +62,7 @@ fn cost_of(whole: Stretch) -> Cost { Cost { back_at: whole.earliest_end, busy: w
 // Works out `heads` and `tails` again after `places` has changed.
 fn Route.measure(edit self, job: Job) {
   proved require is_tour(job, @places)
+  claim never panics
   claim @is_on_time(job) and @places == old @places and @unplaced == old @unplaced
 
   last = @places.size - 1
@@ -109,7 +111,8 @@ inline fn cheaper(
 }
 
 fn Route.cheapest_slot(self, job: Job, stop: Int) -> Choice? {
-  proved require @is_on_time(job)
+  proved require @is_on_time(job), 1 <= stop <= job.stops.size
+  claim never panics
   claim if result is some(slot) {
     1 <= slot.at < @places.size and can_visit(job, inserted(@places, slot.at, stop))
   }
@@ -150,6 +153,7 @@ fn Route.cheapest_slot(self, job: Job, stop: Int) -> Choice? {
 // way, so a stop that didn't fit is tried again once another has gone in.
 pub fn Route.fill(edit self, job: Job) {
   proved require @is_sound(job)
+  claim never panics
   claim @is_sound(job) and @is_full(job)
 
   loop {
@@ -179,6 +183,7 @@ pub fn Route.fill(edit self, job: Job) {
 // for a stop that's unplaced.
 pub fn Route.improve_around(edit self, job: Job, stop: Int) {
   proved require @is_sound(job), stop != depot
+  claim never panics
   claim @is_sound(job)
 
   for length in 1..=longest_move {
@@ -196,7 +201,8 @@ pub fn Route.improve_around(edit self, job: Job, stop: Int) {
 
 // Moves the `length` stops that begin at `from` to the best place for them, if that's cheaper.
 fn Route.move_run(edit self, job: Job, from: Int, length: Int) {
-  proved require @is_sound(job), from >= 1, length >= 1
+  proved require @is_sound(job), 1 <= from <= @places.size, 1 <= length <= longest_move
+  claim never panics
   claim @is_sound(job)
 
   end = from + length
@@ -269,6 +275,7 @@ fn swap_parts(edit items: [Int], count: Int) {
 // Reverses the best stretch that begins at `from`, if that's cheaper.
 fn Route.reverse_from(edit self, job: Job, from: Int) {
   proved require @is_sound(job), from >= 1
+  claim never panics
   claim @is_sound(job)
 
   if from >= @places.size - 1 { return }
@@ -305,6 +312,7 @@ fn Route.gain(self, choice: Choice?) -> Int? {
 // would be late without them, as it can be when they're a short cut.
 pub fn Route.take_out(edit self, job: Job, from: Int, length: Int) {
   proved require @is_sound(job), from >= 0, length >= 1, from + length <= @order().size
+  claim never panics
   claim @is_sound(job)
 
   if @heads[from].then(job, @tails[from + length + 1]) is none { return }
@@ -321,6 +329,7 @@ pub fn Route.take_out(edit self, job: Job, from: Int, length: Int) {
 // room for awkward stops, and the second serves more of them when they can't all fit.
 pub fn Route.refill(edit self, job: Job, edit rng: random.Rng) {
   proved require @is_sound(job)
+  claim never panics
   claim @is_sound(job)
 
   rng.shuffle(edit @unplaced)

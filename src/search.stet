@@ -17,8 +17,8 @@ pub type Search {
   current: Route,  // where the next step starts, which may be worse than the best so far
   best: Rank,
   rng: random.Rng,
-  steps: Int = 0,
-  fruitless_steps: Int = 0,
+  steps: Size = 0,
+  fruitless_steps: Size = 0,
 }
 
 // What the caller cares about. Less is better.
@@ -32,6 +32,7 @@ pub spec fn Search.is_for(self, job: Job) -> Bool { @current.is_sound(job) }
 
 // The seed is fixed, so a job always gets the same rounds in the same order.
 pub fn Search.new(job: Job) -> Search {
+  claim never panics
   claim result.is_for(job) and is_fit_to_send(job, result.order())
 
   first = Route.new(job)
@@ -45,6 +46,7 @@ pub fn Search.order(self) -> [Int] { @current.order() }
 // Searches for a millisecond or two. Returns each order that beat all those before it.
 pub fn Search.run_slice(edit self, job: Job) -> List<List<Int>> {
   proved require @is_for(job)
+  claim never panics except [Search.run_slice]  // That only counts its steps and effort.
   claim @is_for(job) and every order in result { is_fit_to_send(job, order) }
 
   var found = List<List<Int>>(), effort = 0
@@ -77,6 +79,7 @@ pub fn Search.is_exhausted(self, job: Job) -> Bool {
 // Returns a copy of the current route with up to three stretches cut out, put back and polished.
 fn Search.shaken(edit self, job: Job) -> Route {
   proved require @is_for(job)
+  claim never panics
   claim result.is_sound(job) and result.is_full(job) and identical(@current, old @current)
 
   var trial = copy @current, touched = List<Int>()

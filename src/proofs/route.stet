@@ -6,6 +6,7 @@ spec fn is_tour(job: Job, places: [Int]) -> Bool {
   places.size >= 2
     and places[0] == depot
     and places[places.size - 1] == depot
+    and (every at in 1..places.size - 1 { 1 <= places[at] <= job.stops.size })
     and can_visit(job, places)
 }
 

@@ -66,6 +66,12 @@ pub spec fn join(job: Job, a: Span, b: Span) -> Span {
 
 pub spec fn span(job: Job, places: [Int]) -> Span {
   claim result.busy >= 0 and result.last == (places.last() else depot)
+  claim if result.is_possible {
+    0 <= result.first <= job.stops.size
+      and 0 <= result.last <= job.stops.size
+      and result.busy <= result.earliest_end <= 1 << 33
+      and 0 <= result.latest_start <= (1 << 33) - result.busy
+  }
 
   last = visit_span(job, places.last() else depot)
   if places.size <= 1 { last } else { join(job, span(job, places[..places.size - 1]), last) }
