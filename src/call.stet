@@ -65,12 +65,10 @@ pub fn Call.offer(edit self, order: [Int]) -> Update? {
 
   round = checked(@job.value, order)
   proof sound_rounds_have_good_orders(@job.value, round)
-  proof sound_rounds_have_good_orders(@job.value, @best)
   prove every offered: Round {
     if offered.order == order and offered.is_sound(@job.value) { offered.seconds == round.seconds }
   } by {
     sound_rounds_have_good_orders(@job.value, offered)
-    sound_rounds_have_good_orders(@job.value, round)
   }
 
   if (round.order.size, -round.seconds) <= (@best.order.size, -@best.seconds) { return none }
@@ -130,11 +128,7 @@ pub fn Call.offer_each(edit self, orders: [List<Int>]) -> List<Reply> {
   claim @follows(old self, result) and (old self).is_owed(result, orders)
 
   var replies = List<Reply>()
-  for done, order in orders {
-    invariant @follows(old self, replies)
-    invariant (old self).is_owed(replies, orders[..done])
-
-    prove orders[..done + 1][..done] == orders[..done]
+  for order in orders {
     if @offer(order) is some(update) { replies.push(:update(update)) }
   }
 

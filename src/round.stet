@@ -113,7 +113,6 @@ pub fn Round.of(job: Job, order: [Int]) -> Round? {
       == if done == 0 { Int(job.start) } else { times[done - 1] + job.stop(place).service }
     invariant free_at(job, order[..done]) == now
 
-    prove order[..done + 1][..done] == order[..done]
     prove if free_at(job, order[..done + 1]) is none { free_at(job, order) is none } by {
       lateness_is_never_made_up(job, order, done + 1)
     }

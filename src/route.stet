@@ -40,12 +40,7 @@ pub fn Route.new(job: Job) -> Route {
   stops = List.filled_by(job.stops.size, i => i + 1)
   prove stops == range_list(1, job.stops.size + 1)
   unplaced = stops.sorted_by(stop => job.stop(stop).closes)
-  proof spans_join(job, [depot], [depot])
   proof numbers_are_listed_once(job.stops.size)
-  prove is_permutation(unplaced, range_list(1, job.stops.size + 1))
-  prove every stop: Int { unplaced.count_of(stop) == Int(1 <= stop <= job.stops.size) } by {
-    permutation_count_of(unplaced, range_list(1, job.stops.size + 1), stop)
-  }
 
   var route = Route { places: [depot, depot], heads: [], tails: [], unplaced }
   route.measure(job)
@@ -162,13 +157,10 @@ pub fn Route.fill(edit self, job: Job) {
     waiting = replace(edit @unplaced, [])
     for done, stop in waiting {
       invariant @is_on_time(job) and lists_each_stop_once(job, @places, @unplaced + waiting[done..])
-      invariant @unplaced.size <= done
       invariant if @unplaced.size == done { @is_full(job) }
 
       if @cheapest_slot(job, stop) is some(slot) {
-        spec after = inserted(@places, slot.at, stop)
         @places.insert(slot.at, stop)
-        prove @places == after
         @measure(job)
       } else {
         @unplaced.push(stop)
@@ -186,15 +178,8 @@ pub fn Route.improve_around(edit self, job: Job, stop: Int) {
   claim never panics
   claim @is_sound(job)
 
-  for length in 1..=longest_move {
-    invariant @is_sound(job)
-
-    @move_run(job, @places.find(stop) else return, length)
-  }
-
+  for length in 1..=longest_move { @move_run(job, @places.find(stop) else return, length) }
   for offset in 0..=1 {
-    invariant @is_sound(job)
-
     @reverse_from(job, (@places.find(stop) else return) + offset)
   }
 }
@@ -318,10 +303,8 @@ pub fn Route.take_out(edit self, job: Job, from: Int, length: Int) {
   if @heads[from].then(job, @tails[from + length + 1]) is none { return }
 
   proof spans_join(job, @places[..from + 1], @places[from + length + 1..])
-  spec after = @places[..from + 1] + @places[from + length + 1..]
   @unplaced.extend(@places[from + 1..from + length + 1])
   @places.remove_range(from + 1, from + length + 1)
-  prove @places == after
   @measure(job)
 }
 
@@ -348,9 +331,7 @@ pub fn Route.refill(edit self, job: Job, edit rng: random.Rng) {
       ranked.push((extra * (0.5 + 0.5 * rng.float()), stop))
     }
 
-    spec shuffled = @unplaced
     @unplaced = ranked.sorted_by(((extra, _)) => extra).map(((_, stop)) => stop)
-    prove is_permutation(@unplaced, shuffled)
   }
 
   @fill(job)

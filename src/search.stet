@@ -36,7 +36,6 @@ pub fn Search.new(job: Job) -> Search {
   claim result.is_for(job) and is_fit_to_send(job, result.order())
 
   first = Route.new(job)
-  proof sound_route_has_good_order(job, first)
   proof full_route_leaves_no_room(job, first)
   Search { current: first, best: rank(first), rng: random.new(0) }
 }
@@ -51,12 +50,13 @@ pub fn Search.run_slice(edit self, job: Job) -> List<List<Int>> {
 
   var found = List<List<Int>>(), effort = 0
   while effort < slice_effort and not @is_exhausted(job) {
-    invariant @is_for(job) and every order in found { is_fit_to_send(job, order) }
-
     effort += (@current.order().size + 10) * (@current.unplaced.size + 40)
     trial = @shaken(job)
+
+    // These turn what's known of a route into what's promised of its order.
     proof sound_route_has_good_order(job, trial)
     proof full_route_leaves_no_room(job, trial)
+
     @steps += 1
     @fruitless_steps += 1
     if rank(trial) < @best {
@@ -86,7 +86,6 @@ fn Search.shaken(edit self, job: Job) -> Route {
   for _ in 0..=@rng.below(3) {
     invariant trial.is_sound(job) and every stop in touched { stop != depot }
 
-    proof sound_route_has_good_order(job, trial)
     size = trial.order().size
     if size == 0 { break }
     length = @rng.between(1, min(size, @rng.between(1, longest_cut)))
@@ -96,11 +95,7 @@ fn Search.shaken(edit self, job: Job) -> Route {
   }
 
   trial.refill(job, edit @rng)
-  for stop in touched {
-    invariant trial.is_sound(job)
-
-    trial.improve_around(job, stop)
-  }
+  for stop in touched { trial.improve_around(job, stop) }
 
   trial.fill(job)
   trial

@@ -6,7 +6,6 @@ proof fn lateness_is_never_made_up(job: Job, order: [Int], count: Int) {
   claim free_at(job, order) is none
 
   if count < order.size {
-    prove order[..order.size - 1][..count] == order[..count]
     lateness_is_never_made_up(job, order[..order.size - 1], count)
   }
 }
@@ -21,8 +20,5 @@ proof fn sound_round_is_driven(job: Job, round: Round, count: Int) {
         round.times[count - 1] + job.stops[round.order[count - 1] - 1].service
       }
 
-  if count > 0 {
-    sound_round_is_driven(job, round, count - 1)
-    prove round.order[..count][..count - 1] == round.order[..count - 1]
-  }
+  if count > 0 { sound_round_is_driven(job, round, count - 1) }
 }

@@ -31,10 +31,7 @@ proof fn numbers_are_listed_once(count: Int) {
   require count >= 0
   claim every n: Int { range_list(1, count + 1).count_of(n) == Int(1 <= n <= count) }
 
-  if count > 0 {
-    numbers_are_listed_once(count - 1)
-    prove range_list(1, count + 1) == range_list(1, count) + [count]
-  }
+  if count > 0 { numbers_are_listed_once(count - 1) }
 }
 
 pub proof fn sound_route_has_good_order(job: Job, route: Route) {
@@ -42,18 +39,12 @@ pub proof fn sound_route_has_good_order(job: Job, route: Route) {
   claim is_good_order(job, route.order())
 
   order = route.order()
-  prove route.places == [depot] + order + [depot]
-  prove order.count_of(depot) == 0
   span_agrees_with_driving(job, order)
 }
 
 proof fn splits(job: Job, places: [Int], at: Int) {
   require 0 < at < places.size
   claim span(job, places) == join(job, span(job, places[..at]), span(job, places[at..]))
-
-  prove places == places[..at] + places[at..]
-
-  spans_join(job, places[..at], places[at..])
 }
 
 // Any run of a possible tour is possible, and can be built up from either end.
@@ -67,11 +58,7 @@ proof fn run_grows(job: Job, places: [Int], from: Int, end: Int) {
 
   if end < places.size { splits(job, places, end) } else { prove places[..end] == places }
   if from > 0 { splits(job, places[..end], from) }
-  prove places[..end][from..] == places[from..end]
-  prove places[from..end] == places[from..end - 1] + [places[end - 1]]
   spans_join(job, places[from..end - 1], [places[end - 1]])
-  prove places[from..end] == [places[from]] + places[from + 1..end]
-  spans_join(job, [places[from]], places[from + 1..end])
 }
 
 proof fn three_join(job: Job, head: [Int], middle: [Int], tail: [Int]) {
@@ -80,7 +67,6 @@ proof fn three_join(job: Job, head: [Int], middle: [Int], tail: [Int]) {
     == join(job, join(job, span(job, head), span(job, middle)), span(job, tail))
 
   spans_join(job, head, middle)
-  spans_join(job, head + middle, tail)
 }
 
 spec fn inserted(places: [Int], at: Int, stop: Int) -> [Int] {
@@ -98,7 +84,6 @@ proof fn too_late_from_here_on(job: Job, places: [Int], at: Int, later: Int, sto
   claim not can_visit(job, inserted(places, later, stop))
 
   if at < later { splits(job, places[..later], at) }
-  prove places[..later][..at] == places[..at]
   three_join(job, places[..later], [stop], places[later..])
 }
 
@@ -124,16 +109,9 @@ proof fn left_out_stop_makes_it_late(job: Job, route: Route, stop: Int, at: Int)
 
   order = route.order()
   longer = order[..at] + [stop] + order[at..]
-  sound_route_has_good_order(job, route)
-  prove route.places == [depot] + order + [depot]
   prove inserted(route.places, at + 1, stop) == [depot] + longer + [depot]
   span_agrees_with_driving(job, longer)
-  if not order.has(stop) {
-    prove route.places.count_of(stop) == 0
-    prove route.unplaced.count_of(stop) == 1
-    prove route.unplaced.has(stop)
-    prove fits_nowhere(job, route.places, stop)
-  }
+  if not order.has(stop) { prove route.unplaced.count_of(stop) == 1 }
 }
 
 // The run from `from` up to `end` has gone past the place at `passed`.

@@ -84,7 +84,6 @@ pub proof fn spans_join(job: Job, front: [Int], back: [Int]) {
   claim span(job, front + back) == join(job, span(job, front), span(job, back))
 
   shorter = back[..back.size - 1]
-  prove (front + back)[..front.size + back.size - 1] == front + shorter
   if back.size > 1 { spans_join(job, front, shorter) }
 }
 
@@ -95,7 +94,6 @@ proof fn span_agrees_with_free_at(job: Job, order: [Int]) {
 
   if order.size > 0 {
     earlier = order[..order.size - 1]
-    prove ([depot] + order)[..order.size] == [depot] + earlier
     span_agrees_with_free_at(job, earlier)
   }
 }
@@ -106,5 +104,4 @@ pub proof fn span_agrees_with_driving(job: Job, order: [Int]) {
   claim can_visit(job, [depot] + order + [depot]) == (back_at(job, order) is not none)
 
   span_agrees_with_free_at(job, order)
-  spans_join(job, [depot] + order, [depot])
 }
