@@ -1,5 +1,5 @@
 import ./model
-import ./samples { scrambled, town }
+import ./samples { along_a_road, scrambled, town, window }
 
 // Returns the first order and each one that's found in this many slices.
 fn orders_found(job: Job, slices: Int) -> List<List<Int>> {
@@ -62,4 +62,19 @@ test "a small search soon gives up" {
   var search = Search.new(job)
   for _ in 0..3 { _ = search.run_slice(job) }
   expect search.is_exhausted(job)
+}
+
+test "a search gives up after twenty steps for each pair of stops without a better round" {
+  // No stop can be reached in time, so no step is fruitful.
+  job = along_a_road(List.filled(10, window(0, 0)))
+  var search = Search.new(job)
+  while not search.is_exhausted(job) { expect search.run_slice(job) == [] }
+  expect search.steps == 20 * 10 * 10
+}
+
+test "a better round renews a search's patience" {
+  job = town(1, 10, 1500, squeeze: 2)
+  var search = Search.new(job)
+  while not search.is_exhausted(job) { _ = search.run_slice(job) }
+  expect search.steps > 20 * 10 * 10
 }
