@@ -7,6 +7,7 @@ import random
 import socket
 import statistics
 import subprocess
+import threading
 import time
 from concurrent.futures import ThreadPoolExecutor
 from contextlib import contextmanager
@@ -29,6 +30,17 @@ def town(seed, count, width):
         "start": 0,
         "stops": [{"opens": at, "closes": at + width, "service": 30} for at in opens],
         "travel": [[round(math.dist(a, b)) for b in places] for a in places],
+    }
+
+
+def one_way_street(count):
+    """Each stop is only in reach from the one numbered after it, so a first round takes longest."""
+    places = range(count + 1)
+    return {
+        "start": 0,
+        "end": 5,
+        "stops": [{"opens": 0, "closes": 99, "service": 0}] * count,
+        "travel": [[0 if b in (0, a, (a - 1) % (count + 1)) else 9 for b in places] for a in places],
     }
 
 
@@ -57,6 +69,12 @@ class Client:
             assert replies[-1]["type"] in ("update", "done"), replies[-1]
             calls -= replies[-1]["type"] == "done"
         return replies
+
+    def seconds_until_done(self, request):
+        began = time.monotonic()
+        self.send(request)
+        self.until_done()
+        return time.monotonic() - began
 
 
 def check_prompt(delays):
@@ -107,6 +125,10 @@ def check_call(replies, call, job, reason):
 LARGEST = [town(seed, MAX_STOPS, width) for seed, width in enumerate([900, 7200, 30_000, 90_000])]
 
 
+def lateness_of_a_short_call(client):
+    return client.seconds_until_done(plan("short", town(1, 20, 900), 30)) - 0.03
+
+
 def twenty_vans_sent_before_any_reply_is_read():
     requests = b"".join(plan(str(van), LARGEST[van % 4], 2000) for van in range(20))
     client = Client()
@@ -136,15 +158,8 @@ def deadlines_and_accepts_are_prompt_while_twenty_vans_search():
     while client.reply()["call"] != "19":
         pass
 
-    def seconds_until_done(request):
-        began = time.monotonic()
-        client.send(request)
-        client.until_done()
-        return time.monotonic() - began
-
-    short_call = plan("short", town(1, 20, 900), 30)
-    check_prompt([seconds_until_done(short_call) - 0.03 for _ in range(20)])
-    check_prompt([seconds_until_done(accept(str(van))) for van in range(20)])
+    check_prompt([lateness_of_a_short_call(client) for _ in range(20)])
+    check_prompt([client.seconds_until_done(accept(str(van))) for van in range(20)])
 
 
 def slices_cut_off_by_other_deadlines_change_no_round():
@@ -182,6 +197,33 @@ def forty_dispatchers_keep_their_deadlines():
     for replies, _ in results:
         for van in range(5):
             check_call(replies, str(van), job, "deadline")
+
+
+@contextmanager
+def others_who_keep_sending(request, count):
+    """Each sends the request again as soon as its call is done or refused."""
+    finished = threading.Event()
+
+    def keep_sending(client):
+        while not finished.is_set():
+            client.send(request)
+            while (reply := client.reply())["type"] == "update":
+                pass
+            assert reply["call"] == "other", reply
+
+    with ThreadPoolExecutor(count) as pool:
+        sending = pool.map(keep_sending, [Client() for _ in range(count)])
+        try:
+            yield
+        finally:
+            finished.set()
+        list(sending)
+
+
+def slow_first_rounds_hold_up_nobody_else():
+    client = Client()
+    with others_who_keep_sending(plan("other", one_way_street(MAX_STOPS), 0), count=8):
+        check_prompt([lateness_of_a_short_call(client) for _ in range(10)])
 
 
 def closing_the_sending_side_still_gets_every_round():
@@ -254,6 +296,7 @@ def main():
         deadlines_and_accepts_are_prompt_while_twenty_vans_search()
         slices_cut_off_by_other_deadlines_change_no_round()
         forty_dispatchers_keep_their_deadlines()
+        slow_first_rounds_hold_up_nobody_else()
         closing_the_sending_side_still_gets_every_round()
         the_limits_are_exact()
         a_shutdown_in_the_middle_of_a_search(server)
