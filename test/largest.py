@@ -220,10 +220,22 @@ def others_who_keep_sending(request, count):
         list(sending)
 
 
-def slow_first_rounds_hold_up_nobody_else():
-    client = Client()
-    with others_who_keep_sending(plan("other", one_way_street(MAX_STOPS), 0), count=8):
-        check_prompt([lateness_of_a_short_call(client) for _ in range(10)])
+def no_kind_of_request_holds_up_other_dispatchers():
+    no_stops = {"start": 0, "stops": [], "travel": [[0]]}
+    requests = {
+        "slow to place": plan("other", one_way_street(MAX_STOPS), 0),
+        "slow to read": plan("other", no_stops | {"travel": [[0]] * (MAX_LINE // 6)}, 0),
+        "slow to refuse": plan("other", no_stops | {str(n): 0 for n in range(MAX_LINE // 14)}, 0),
+        "large": plan("other", LARGEST[1], 0),
+        "searched": plan("other", LARGEST[3], 200),
+        "tiny": accept("other"),
+    }
+    for kind, request in requests.items():
+        print("while others send requests that are", kind, flush=True)
+        client = Client()
+        with others_who_keep_sending(request, count=24):
+            check_prompt([lateness_of_a_short_call(client) for _ in range(10)])
+            check_prompt([lateness_of_a_short_call(Client()) for _ in range(10)])
 
 
 def closing_the_sending_side_still_gets_every_round():
@@ -296,7 +308,7 @@ def main():
         deadlines_and_accepts_are_prompt_while_twenty_vans_search()
         slices_cut_off_by_other_deadlines_change_no_round()
         forty_dispatchers_keep_their_deadlines()
-        slow_first_rounds_hold_up_nobody_else()
+        no_kind_of_request_holds_up_other_dispatchers()
         closing_the_sending_side_still_gets_every_round()
         the_limits_are_exact()
         a_shutdown_in_the_middle_of_a_search(server)
