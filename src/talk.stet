@@ -2,6 +2,7 @@
 // replies, so a call's messages can't overtake each other.
 import cores
 import net
+import serving
 import tasks
 import server/config
 import server/listener
@@ -17,6 +18,7 @@ const longest_rest = 250ms
 
 pub const options: listener.Options = listener.Options {
   shutdown_timeout: 4s,
+  queues_new_callers: false,  // In line behind others' long requests, she could wait for seconds.
   files_per_connection: 0,
   memory_per_connection: 32 << 20,  // twenty of the largest jobs
   limits: tasks.Limits { cpu: :per_slice(10s), memory: 512 << 20 },
@@ -60,9 +62,12 @@ fn serve(edit connection: listener.Connection, edit desk: Desk) {
 }
 
 // Fails for a line that names no call, since the client may be speaking some other protocol.
+//
+// One thread serves every connection, and reading a line or building a first round can take a tenth
+// of a second, so both pause for the others. On a helper thread they'd wait behind the searches.
 fn answer(edit desk: Desk, line: [u8]) -> Reply {
   now = Clock.monotonic()
-  request = protocol.parse_request(line) catch bad {
+  request = serving.yielding(() => protocol.parse_request(line)) catch bad {
     call = bad.call else fail bad
     return :refused(Refused { call, reason: :invalid, detail: bad.detail })
   }
@@ -70,7 +75,7 @@ fn answer(edit desk: Desk, line: [u8]) -> Reply {
   match take request {
     // The spare memory is for the searches that are running, and for requests that are arriving.
     :plan(plan) => if config.has_memory_for_growth(options.memory_per_connection) {
-      desk.plan(plan, now)
+      serving.yielding(() => desk.plan(plan, now))
     } else {
       :refused(Refused { call: plan.call, reason: :busy })
     }
