@@ -238,6 +238,31 @@ def no_kind_of_request_holds_up_other_dispatchers():
             check_prompt([lateness_of_a_short_call(Client()) for _ in range(10)])
 
 
+def crowd(count):
+    """Returns connections whose searches keep every core busy, and never find a better round."""
+    all_at_the_depot = {
+        "start": 0,
+        "stops": [{"opens": 0, "closes": 0, "service": 0}] * 200,
+        "travel": [[0] * 201] * 201,
+    }
+    requests = b"".join(plan(str(van), all_at_the_depot, 300_000) for van in range(20))
+    clients = [Client() for _ in range(count)]
+    for client in clients:
+        client.send(requests)
+        assert [client.reply()["number"] for _ in range(20)] == [1] * 20
+    time.sleep(1)  # A connection's first slices go ahead of the others'.
+    return clients
+
+
+def accepts_are_prompt_on_a_crowded_server():
+    client, *_others = crowd(60)
+    delays = []
+    for van in range(10):
+        time.sleep(0.01)  # so that her searches are waiting for a core
+        delays.append(client.seconds_until_done(accept(str(van))))
+    check_prompt(delays)
+
+
 def closing_the_sending_side_still_gets_every_round():
     client = Client()
     client.send(plan("a", LARGEST[1], 500).rstrip())
@@ -312,6 +337,9 @@ def main():
         closing_the_sending_side_still_gets_every_round()
         the_limits_are_exact()
         a_shutdown_in_the_middle_of_a_search(server)
+
+    with running_server(STET_MEMORY="8G"):
+        accepts_are_prompt_on_a_crowded_server()
 
     with running_server(STET_MEMORY="128M"):
         running_out_of_memory_only_refuses_new_calls()
