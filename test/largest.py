@@ -245,22 +245,35 @@ def crowd(count):
         "stops": [{"opens": 0, "closes": 0, "service": 0}] * 200,
         "travel": [[0] * 201] * 201,
     }
-    requests = b"".join(plan(str(van), all_at_the_depot, 300_000) for van in range(20))
+    requests = b"".join(plan(str(van), all_at_the_depot, 300_000) for van in range(5))
     clients = [Client() for _ in range(count)]
     for client in clients:
         client.send(requests)
-        assert [client.reply()["number"] for _ in range(20)] == [1] * 20
+        assert [client.reply()["number"] for _ in range(5)] == [1] * 5
     time.sleep(1)  # A connection's first slices go ahead of the others'.
     return clients
 
 
-def accepts_are_prompt_on_a_crowded_server():
-    client, *_others = crowd(60)
-    delays = []
-    for van in range(10):
-        time.sleep(0.01)  # so that her searches are waiting for a core
-        delays.append(client.seconds_until_done(accept(str(van))))
-    check_prompt(delays)
+def every_kind_of_request_is_answered_promptly_on_a_crowded_server():
+    clients = crowd(100)
+    random.Random(0).shuffle(clients)  # In order, each would be asked just as her turn came.
+
+    def check_answers(what, some_clients, request, answer):
+        print("on a crowded server,", what, flush=True)
+        delays = []
+        for client in some_clients:
+            time.sleep(0.01)  # so that her searches are waiting for a core
+            began = time.monotonic()
+            client.send(request)
+            reply = client.reply()
+            delays.append(time.monotonic() - began)
+            assert (reply["type"], reply.get("reason")) == answer, reply
+        check_prompt(delays)
+
+    check_answers("an accept", clients[:15], accept("0"), ("done", "accepted"))
+    check_answers("a mistake", clients[15:30], accept("nobody"), ("refused", "no_such_call"))
+    check_answers("a plan", clients[30:45], plan("new", town(1, 20, 900), 0), ("update", None))
+    check_answers("a bad line", clients[45:60], b"hello\n", ("done", "closing"))
 
 
 def closing_the_sending_side_still_gets_every_round():
@@ -339,7 +352,7 @@ def main():
         a_shutdown_in_the_middle_of_a_search(server)
 
     with running_server(STET_MEMORY="8G"):
-        accepts_are_prompt_on_a_crowded_server()
+        every_kind_of_request_is_answered_promptly_on_a_crowded_server()
 
     with running_server(STET_MEMORY="128M"):
         running_out_of_memory_only_refuses_new_calls()
