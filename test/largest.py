@@ -276,6 +276,31 @@ def every_kind_of_request_is_answered_promptly_on_a_crowded_server():
     check_answers("a bad line", clients[45:60], b"hello\n", ("done", "closing"))
 
 
+def connections_take_equal_turns():
+    clients = crowd(100)
+    vans = b"".join(plan(f"van {van}", LARGEST[1], 3000) for van in range(4))
+    no_stops = town(1, 0, 900)
+
+    # What each dispatcher also sends, at once and then every 30 ms.
+    habits = {
+        "nothing": [],
+        "staggered deadlines": [b"".join(plan(f"short {n}", no_stops, 30 * n) for n in range(90))],
+    }
+
+    def rounds_found(client, habit):
+        client.send(b"".join(accept(str(van)) for van in range(5)) + vans)
+        for message in habit:
+            client.send(message)
+            time.sleep(0.03)
+        while (reply := client.reply())["call"] != "van 0" or reply["type"] != "done":
+            pass
+        return reply["number"]
+
+    with ThreadPoolExecutor(len(habits)) as pool:
+        found = dict(zip(habits, pool.map(rounds_found, clients, habits.values())))
+    assert 1 < max(found.values()) <= 2 * min(found.values()), found
+
+
 def closing_the_sending_side_still_gets_every_round():
     client = Client()
     client.send(plan("a", LARGEST[1], 500).rstrip())
@@ -353,6 +378,9 @@ def main():
 
     with running_server(STET_MEMORY="8G"):
         every_kind_of_request_is_answered_promptly_on_a_crowded_server()
+
+    with running_server(STET_MEMORY="8G"):
+        connections_take_equal_turns()
 
     with running_server(STET_MEMORY="128M"):
         running_out_of_memory_only_refuses_new_calls()
