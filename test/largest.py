@@ -285,6 +285,10 @@ def connections_take_equal_turns():
     habits = {
         "nothing": [],
         "staggered deadlines": [b"".join(plan(f"short {n}", no_stops, 30 * n) for n in range(90))],
+        "short calls": [plan(f"short {n}", no_stops, 10) for n in range(90)],
+        "accepted calls": [plan("short", no_stops, 9000), accept("short")] * 45,
+        "mistakes": [accept("nobody")] * 90,
+        "a slow line": [b" "] * 89 + [accept("nobody")],
     }
 
     def rounds_found(client, habit):
