@@ -1,6 +1,7 @@
 // The open calls of one connection. Nothing here waits or reads the clock, and each change returns
 // the replies to send.
 import ./call { Call }
+import ./job { Job }
 import ./protocol { CallId, Ending, Plan, Refusal, Refused, Reply }
 import ./round { is_fit_to_send }
 import ./search { Search }
@@ -132,38 +133,54 @@ pub fn Desk.next_to_search(self, count: Size) -> List<CallId> {
 
 fn Desk.most_spent(self) -> Int { @open.map(open => open.share.spent).max() else 0 }
 
-// A slice of one call's search. It's worked out on a copy, so it can be dropped at a deadline.
-pub type Progress { id: CallId, search: Search, found: List<List<Int>> }
+// The next slice of one call's search. It's a copy, so the desk can go on changing while it runs.
+pub type Slice { id: CallId, job: Frozen<Job>, search: Search }
+  claim @search.is_for(@job.value)
 
-// The progress was made on the job of a call that's still open.
-pub spec fn Desk.can_record(self, progress: Progress) -> Bool {
-  any open in @open {
-    open.call.id == progress.id
-      and progress.search.is_for(open.call.job.value)
-      and every order in progress.found { is_fit_to_send(open.call.job.value, order) }
-  }
+// What came of a slice that began after `first_step` steps of its search.
+pub type Progress {
+  id: CallId,
+  job: Frozen<Job>,
+  first_step: Size,
+  search: Search,
+  found: List<List<Int>>,
 }
+  claim @search.is_for(@job.value)
+  claim every order in @found { is_fit_to_send(@job.value, order) }
 
-pub fn Desk.search(self, id: CallId) -> Progress {
+pub fn Desk.next_slice(self, id: CallId) -> Slice {
   proved require @has_call(id)
-  claim result.id == id and @can_record(result)
+  claim any open in @open {
+    open.call.id == id
+      and result.id == id
+      and result.job == open.call.job
+      and identical(result.search, open.search)
+  }
 
   open = @open[@position(id) else panic("only an open call is searched")]
-  var search = copy open.search
-  found = search.run_slice(open.call.job.value)
-  Progress { id, search, found }
+  Slice { id, job: open.call.job, search: open.search }
 }
 
-// Keeps a slice's work, and returns an update for each better round in it.
-pub fn Desk.record(edit self, take progress: Progress) -> List<Reply> {
-  proved require @can_record(progress)
-  claim every other: Progress {
-    if (old self).can_record(other) { @can_record(other) }
-  }
+pub fn Slice.run(self) -> Progress {
+  claim result.id == @id and result.job == @job and result.first_step == @search.steps
 
+  var search = copy @search
+  found = search.run_slice(@job.value)
+  Progress { id: @id, job: @job, first_step: @search.steps, search, found }
+}
+
+// A call can end while its slice runs, and a new one can take its name. A job is always searched in
+// the same way, so the slice is the new call's next one if it began at the same step of that job.
+spec fn Open.awaits(self, progress: Progress) -> Bool {
+  @call.id == progress.id and @call.job == progress.job and @search.steps == progress.first_step
+}
+
+// Keeps a slice's work if a call awaits it, and returns an update for each better round in it.
+pub fn Desk.record(edit self, take progress: Progress) -> List<Reply> {
   claim @open.size == (old @open).size
+  claim result.is_empty() or any was in old @open { was.awaits(old progress) }
   claim every i, was in old @open {
-    if was.call.id == (old progress).id {
+    if was.awaits(old progress) {
       @open[i].call.follows(was.call, result)
         and was.call.is_owed(result, (old progress).found)
         and identical(@open[i].search, (old progress).search)
@@ -175,15 +192,18 @@ pub fn Desk.record(edit self, take progress: Progress) -> List<Reply> {
   // No call can go on having slices while another waits. Each one adds to what it has spent, and
   // leaves it only a little behind any other call.
   claim every i, was in old @open {
-    if was.call.id == (old progress).id {
+    if was.awaits(old progress) {
       @open[i].share.spent > was.share.spent
         and every other in old @open { @open[i].share.spent > other.share.spent - most_credit }
     }
   }
 
-  Progress { id, search, found } = take progress
+  Progress { id, job, first_step, search, found } = take progress
+  at = @position(id) else return []
+  if @open[at].search.steps != first_step or @open[at].call.job != job { return [] }
+
   most_spent = @most_spent()
-  edit open = @open[@position(id) else panic("no call ends during its own slice")]
+  edit open = @open[at]
   open.search = search
   replies = open.call.offer_each(found)
   open.share.charge_slice(has_improved: not replies.is_empty(), most_spent)

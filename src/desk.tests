@@ -63,7 +63,7 @@ test "a real search is charged by whether it improved" {
   var desk = Desk.new(), expected = Share.new(0), fruitful = 0
   desk.open_van("a", Clock.monotonic())
   for _ in 0..30 {
-    updates = desk.record(desk.search("a"))
+    updates = desk.record(desk.next_slice("a").run())
     fruitful += Int(updates.size > 0)
     expected.charge_slice(updates.size > 0, most_spent: expected.spent)
     expect desk.open[0].share == expected
@@ -77,7 +77,7 @@ test "a deadline in the middle of a search returns the last round that was sent"
   var desk = Desk.new()
   desk.open_van("a", start)
   desk.open_van("b", start, deadline_ms: 1001)
-  [.., :update(last)] = desk.record(desk.search("a")) else panic("no better round")
+  [.., :update(last)] = desk.record(desk.next_slice("a").run()) else panic("no better round")
 
   expect desk.next_deadline() == start + 1s
   expect desk.end_overdue(start + 999ms) == []
@@ -87,8 +87,32 @@ test "a deadline in the middle of a search returns the last round that was sent"
   expect desk.next_to_search(8) == ["b"]
 }
 
+test "a slice that outlives its call leaves no trace, even on a new call of the same name" {
+  now = Clock.monotonic()
+  var desk = Desk.new()
+  desk.open_van("a", now)
+  of_another_job = desk.next_slice("a").run()
+  _ = desk.accept("a")
+  expect desk.record(of_another_job) == [] and desk.is_empty()
+
+  plan = Plan { call: "a", deadline_ms: 1000, job: town(2, 100, 3000, squeeze: 2) }
+  _ = desk.plan(plan, now)
+  _ = desk.record(desk.next_slice("a").run())
+  further_on = desk.next_slice("a").run()
+  _ = desk.accept("a")
+
+  _ = desk.plan(plan, now)
+  var untouched = copy desk
+  for stale in [of_another_job, further_on] {
+    expect stale.found != [] and desk.record(stale) == []
+  }
+
+  replies = desk.record(desk.next_slice("a").run())
+  expect replies != [] and replies == untouched.record(untouched.next_slice("a").run())
+}
+
 type Van = a | b | c
-type Step = plan(Van, deadline_ms: u8) | accept(Van) | search | pass(ms: u8)
+type Step = plan(Van, deadline_ms: u8) | accept(Van) | start_slices | finish_slice | pass(ms: u8)
 
 // What the dispatcher knows of an open call, from its messages alone.
 data Heard { deadline: MonotonicTime, latest: Update? = none }
@@ -112,6 +136,7 @@ fn hear(edit heard: Map<Text, Heard>, reply: Reply, now: MonotonicTime) {
 
 test "every call ends once, when it should, with the last round sent" (steps: List<Step>) {
   var desk = Desk.new(), heard = Map<Text, Heard>(), now = Clock.monotonic()
+  var running = Deque<Slice>()
   for i, step in steps {
     match step {
       :plan(van, deadline_ms) => {
@@ -128,8 +153,9 @@ test "every call ends once, when it should, with the last round sent" (steps: Li
         hear(edit heard, desk.accept(van.name), now)
         expect not heard.has(van.name)
       }
-      :search => for id in desk.next_to_search(2) {
-        for reply in desk.record(desk.search(id)) { hear(edit heard, reply, now) }
+      :start_slices => for id in desk.next_to_search(2) { running.push_back(desk.next_slice(id)) }
+      :finish_slice => if running.pop_front() is some(slice) {
+        for reply in desk.record(slice.run()) { hear(edit heard, reply, now) }
       }
       :pass(ms) => now += Duration.from_ms(ms)
     }

@@ -27,12 +27,23 @@ pub fn Lines.next(edit self, edit connection: listener.Connection) -> List<u8>?
 
 // Returns whether there's more input to look at, after waiting at most this long for some.
 pub fn Lines.wait(edit self, edit connection: listener.Connection, timeout: Duration) -> Bool {
+  @wait_or(edit connection, never_woken, timeout, () => false)
+}
+
+// Like `wait`, but it also stops once `test` is true, which it asks after each wake of `key`.
+pub fn Lines.wait_or(
+  edit self,
+  edit connection: listener.Connection,
+  key: tasks.Notify,
+  timeout: Duration,
+  test: concurrent nonblocking fn() -> Bool,
+) -> Bool {
   if @has_ended {
-    _ = connection.wait_for(never_woken, timeout, () => false)
+    _ = connection.wait_for(key, timeout, test)
     return false
   }
 
-  event = connection.wait_for_more_input_or(never_woken, timeout, () => false) catch :closed {
+  event = connection.wait_for_more_input_or(key, timeout, test) catch :closed {
     @has_ended = true  // She may only have closed her sending side, and still be listening.
     return true
   }

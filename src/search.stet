@@ -17,7 +17,7 @@ pub type Search {
   current: Route,  // where the next step starts, which may be worse than the best so far
   best: Rank,
   rng: random.Rng,
-  steps: Size = 0,
+  pub readonly steps: Size = 0,
   fruitless_steps: Size = 0,
 }
 

@@ -1,4 +1,4 @@
-// Handles one connection. A single loop reads its requests, runs its searches and sends its
+// Handles one connection. A single loop reads its requests, starts its searches and sends its
 // replies, so a call's messages can't overtake each other.
 import cores
 import net
@@ -6,9 +6,10 @@ import serving
 import tasks
 import server/config
 import server/listener
-import ./desk { Desk, Progress }
+import ./desk { Desk }
+import ./helpers { Helpers, Turn }
 import ./lines { Lines }
-import ./protocol { CallId, Farewell, Goodbye, Refused, Reply }
+import ./protocol { Farewell, Goodbye, Refused, Reply }
 
 // A dispatcher may send all of her vans before she reads anything. This is twenty of the largest.
 const max_unread_input = 20 * protocol.max_line_size
@@ -26,7 +27,7 @@ pub const options: listener.Options = listener.Options {
 
 pub fn handle_connection(edit connection: listener.Connection) fails listener.EndReason {
   var desk = Desk.new()
-  serve(edit connection, edit desk) catch e {
+  serve_with_helpers(edit connection, edit desk) catch e {
     // Whatever closes the connection, the open calls get their best rounds if she can still hear.
     if e is not listener.EndReason(:aborted) { send(edit connection, desk.end_all()) }
     connection.mark_idle()
@@ -37,22 +38,33 @@ pub fn handle_connection(edit connection: listener.Connection) fails listener.En
   }
 }
 
+fn serve_with_helpers(edit connection: listener.Connection, edit desk: Desk) {
+  with Helpers = Turn.new() {
+    tasks.cancel_when(() => serve(edit connection, edit desk), () => helpers.run_slices())
+  }
+}
+
 // Returns once the caller has sent all that she's going to, and her calls have ended.
 fn serve(edit connection: listener.Connection, edit desk: Desk) {
   var input = Lines.new()
   loop {
-    send(edit connection, desk.end_overdue(Clock.monotonic()))
+    var replies = List<Reply>()
+    for progress in Helpers.take_finished() { replies.append(desk.record(progress)) }
+    replies.append(desk.end_overdue(Clock.monotonic()))
+    send(edit connection, replies)
     if desk.is_empty() { connection.mark_idle() }
 
     if input.next(edit connection) is some(line) {
       send(edit connection, [answer(edit desk, line)])
     } else if desk.next_deadline() is some(deadline) {
       if listener.is_draining() { fail listener.EndReason.draining }
-      next = desk.next_to_search(cores.count())
-      wait = if next.is_empty() { min(deadline - Clock.monotonic(), longest_rest) } else { 0s }
-      if not input.wait(edit connection, wait) {
-        send(edit connection, search(edit desk, next, deadline))
+      if Helpers.is_over() {
+        if input.wait(edit connection, 0s) { continue }  // Requests come before more searching.
+        Helpers.start(desk.next_to_search(cores.count()).map(id => desk.next_slice(id)))
       }
+
+      rest = min(deadline - Clock.monotonic(), longest_rest)
+      _ = input.wait_or(edit connection, Helpers.changed(), rest, () => Helpers.has_finished())
     } else if input.has_ended {
       return
     } else if not input.wait(edit connection, options.idle_timeout) {
@@ -81,34 +93,6 @@ fn answer(edit desk: Desk, line: [u8]) -> Reply {
     }
     :accept(accept) => desk.accept(accept.call)
   }
-}
-
-// Runs a slice of each search on the helper threads, but never waits for them past a deadline.
-fn search(edit desk: Desk, ids: [CallId], deadline: MonotonicTime) -> List<Reply> {
-  proved require every id in ids { desk.has_call(id) }
-
-  slices = tasks.limit_waits(deadline - Clock.monotonic(), () => {
-    tasks.map(ids, id => search_on_helper(desk, id))
-  })
-
-  var replies = List<Reply>()
-  spec computed = slices
-  for slice in take slices {
-    invariant every each in computed {
-      if each is some(progress) { desk.can_record(progress) }
-    }
-
-    replies.append(desk.record(slice else continue))
-  }
-
-  replies
-}
-
-fn search_on_helper(desk: Desk, id: CallId) -> Progress? {
-  proved require desk.has_call(id)
-  claim if result is some(progress) { desk.can_record(progress) }
-
-  cores.compute(() => desk.search(id))
 }
 
 fn send(edit connection: listener.Connection, replies: [Reply]) {

@@ -6,7 +6,7 @@ import server/scenarios { wait, write_bytes, write_bytes_until }
 import ./client { accept, decoded, expect_whole_call, plan, replies_until_done, text_until_done }
 import ./job { Job }
 import ./main
-import ./protocol { Plan, Update }
+import ./protocol { Update }
 import ./samples { town }
 import ./search { Search }
 
@@ -68,7 +68,7 @@ test "an improving van gets four times the slices of a stuck one, which still ge
 
   with_slow_server(core_count: 1, () => {
     requests =
-      plan("improving", json.encode(improving), 600) + plan("stuck", json.encode(stuck), 600)
+      plan("improving", json.encode(improving), 1200) + plan("stuck", json.encode(stuck), 1200)
     replies = replies_until_done("ann", requests, calls: 2)
     late = updates(replies, "stuck")[1 + stuck_finds[..33].sum()]
     before_late = replies[..replies.find(:update(late)) else panic("it came from there")]
@@ -79,18 +79,7 @@ test "an improving van gets four times the slices of a stuck one, which still ge
   })
 }
 
-test "a slice that's cut off by a deadline leaves no trace" {
-  var desk = Desk.new()
-  now = Clock.monotonic()
-  _ = desk.plan(Plan { call: "a", deadline_ms: 9000, job: town(1, 30, 3000, squeeze: 2) }, now)
-  var untouched = copy desk
-  expect search(edit desk, ["a"], deadline: now) == []
-
-  replies = search(edit desk, ["a"], deadline: now + 1s)
-  expect replies != [] and replies == search(edit untouched, ["a"], deadline: now + 1s)
-}
-
-// The others' deadlines fall at every point in the loop's turn, so some of them cut off its slices.
+// The others' deadlines fall at every point in the loop's turn, so some come while its slices run.
 test "other calls' deadlines don't change the rounds that a call gets" {
   job = town(1, 30, 3000, squeeze: 2)
   others = List.filled_by(12, i => town(u32(i), 12, 1500))

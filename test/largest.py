@@ -162,7 +162,7 @@ def deadlines_and_accepts_are_prompt_while_twenty_vans_search():
     check_prompt([client.seconds_until_done(accept(str(van))) for van in range(20)])
 
 
-def slices_cut_off_by_other_deadlines_change_no_round():
+def other_deadlines_during_a_slice_change_no_round():
     def first_rounds(other_requests):
         client = Client()
         client.send(plan("survivor", LARGEST[1], 300_000) + other_requests)
@@ -177,6 +177,19 @@ def slices_cut_off_by_other_deadlines_change_no_round():
     # These have no stops, so they leave it all the time, and their deadlines fall in its slices.
     staggered = b"".join(plan(str(van), town(1, 0, 900), 3 * van) for van in range(99))
     assert first_rounds(staggered) == first_rounds(b"")
+
+
+def a_name_used_again_during_a_slice_starts_from_the_beginning():
+    client = Client()
+    jobs = [town(seed, 100, 7200) for seed in (1, 2)]
+    first_rounds = {}
+    client.send(plan("a", jobs[0], 300_000))
+    for which in [0, 0, 1, 1] * 10:
+        client.send(accept("a") + plan("a", jobs[which], 300_000))
+        client.until_done()
+        updates = [client.reply() for _ in range(20)]
+        assert updates == first_rounds.setdefault(which, updates)
+    client.send(accept("a"))
 
 
 def forty_dispatchers_keep_their_deadlines():
@@ -373,7 +386,8 @@ def main():
         twenty_vans_sent_before_any_reply_is_read()
         accepting_in_the_middle_of_a_search()
         deadlines_and_accepts_are_prompt_while_twenty_vans_search()
-        slices_cut_off_by_other_deadlines_change_no_round()
+        other_deadlines_during_a_slice_change_no_round()
+        a_name_used_again_during_a_slice_starts_from_the_beginning()
         forty_dispatchers_keep_their_deadlines()
         no_kind_of_request_holds_up_other_dispatchers()
         closing_the_sending_side_still_gets_every_round()
