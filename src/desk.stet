@@ -31,7 +31,11 @@ pub spec fn Desk.has_call(self, id: CallId) -> Bool {
 
 fn Desk.position(self, id: CallId) -> Int? { @open.find_where(open => open.call.id == id) }
 
-fn refusal(call: CallId, reason: Refusal) -> Reply { :refused(Refused { call, reason }) }
+fn refusal(call: CallId, reason: Refusal) -> Reply {
+  claim result is :refused(refused) and refused.call == call and refused.reason == reason
+
+  :refused(Refused { call, reason })
+}
 
 // Opens a call, and returns its first round.
 pub fn Desk.plan(edit self, take plan: Plan, now: MonotonicTime) -> Reply {
@@ -118,6 +122,11 @@ pub fn Desk.next_to_search(self, count: Size) -> List<CallId> {
     any open in @open { open.call.id == id and open.is_searching() }
   }
 
+  // No call takes two of the cores, which would leave another without one.
+  claim every i in 0..result.size {
+    every j in 0..i { result[i] != result[j] }
+  }
+
   // A call only waits for those that have spent no more than it has.
   claim every waiting in @open {
     every chosen in @open {
@@ -131,7 +140,9 @@ pub fn Desk.next_to_search(self, count: Size) -> List<CallId> {
   searching.sorted_by(at => @open[at].share.spent).first_items(count).map(at => @open[at].call.id)
 }
 
-fn Desk.most_spent(self) -> Int { @open.map(open => open.share.spent).max() else 0 }
+fn Desk.most_spent(self) -> Int {
+  @open.map(open => open.share.spent).max() else panic("only an open call is charged")
+}
 
 // The next slice of one call's search. It's a copy, so the desk can go on changing while it runs.
 pub type Slice { id: CallId, job: Frozen<Job>, search: Search }
