@@ -25,6 +25,20 @@ test "a first round comes at once, and the call ends at its deadline" {
   })
 }
 
+const example: [u8] = embed "../examples/van.jsonl"
+
+test "the README's example gets the rounds that it shows" {
+  first = `"number":1,"round":{"order":[1],"times":[700],"unplaced":[2,3,4],"seconds":1520}}`
+  best = `"number":2,"round":{"order":[3,2,4],"times":[200,600,920],"unplaced":[1],"seconds":1440}}`
+  with_server(() => {
+    expect client.text_until_done("ann", example.utf8_lossy(), calls: 1).lines() == [
+      `{"type":"update","call":"van 1",` + first,
+      `{"type":"update","call":"van 1",` + best,
+      `{"type":"done","call":"van 1","reason":"deadline",` + best,
+    ]
+  })
+}
+
 // How many rounds the search finds when it's left to itself. A first round may already be the best.
 fn rounds_to_be_found(job: Job) -> Int {
   var search = Search.new(job), count = 1
@@ -160,6 +174,14 @@ test "a line that names no call closes the connection, once its calls have their
   with_server(() => {
     _ = send("ann", plan("a", deadline_ms: 9000))
     expect_closed(write_bytes("ann", each("hello\n", "\n", "\{}\n") + plan("b"), 1s), "bad_line")
+  })
+}
+
+test "a name is from 1 to 200 bytes, and a line with any other names no call" {
+  with_server(() => {
+    expect send("bob", plan("n".repeat(200))).contains(small_round)
+    _ = send("ann", plan("a", deadline_ms: 9000))
+    expect_closed(write_bytes("ann", plan("n".repeat(each(0, 201))), 1s), "bad_line")
   })
 }
 
