@@ -192,6 +192,14 @@ test "a web page can't make a call" {
   })
 }
 
+test "a web page whose request arrives in pieces is turned away too" {
+  with_server(() => {
+    expect send("page", "POST /a-long-path") == ""
+    reply = write_bytes("page", " HTTP/1.1\r\nHost: a\r\n\r\n" + plan("a"), 1s)
+    expect reply.is_closed() and reply.bytes().is_empty()
+  })
+}
+
 test "a shutdown ends each open call with its best round" {
   with_server(() => {
     _ = send("ann", plan("a", deadline_ms: 90_000))
