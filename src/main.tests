@@ -192,11 +192,25 @@ test "a web page can't make a call" {
   })
 }
 
-test "a web page whose request arrives in pieces is turned away too" {
+test "wherever its first bytes are split, only a dispatcher's connection gets a round" {
+  (opening, is_dispatcher) = each(
+    (concat([accept("b")]), true),
+    (concat(["POST /a-long-path HTTP/1.1\r\nHost: a\r\n\r\n"]), false),
+    (concat([[0x16, 3, 1, 0, 9, 1, 0, 0, 5, 3, 3, 0, 0, 10]]), false),         // TLS
+    (concat([[0, 1, 0, 0, 0x21, 0x12, 0xa4, 0x42], "transaction\n"]), false),  // STUN
+  )
+
+  split = each(1..opening.size)
   with_server(() => {
-    expect send("page", "POST /a-long-path") == ""
-    reply = write_bytes("page", " HTTP/1.1\r\nHost: a\r\n\r\n" + plan("a"), 1s)
-    expect reply.is_closed() and reply.bytes().is_empty()
+    first = write_bytes("ann", opening[..split], 1s)
+    last = if first.is_closed() {
+      first
+    } else {
+      write_bytes("ann", concat([opening[split..], plan("a")]), 1s)
+    }
+
+    expect last.bytes().contains(small_round) == is_dispatcher
+    expect last.is_closed() != is_dispatcher
   })
 }
 
