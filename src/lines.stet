@@ -45,6 +45,7 @@ pub fn Lines.wait_or(
 
   event = connection.wait_for_more_input_or(key, timeout, test) catch :closed {
     @has_ended = true  // She may only have closed her sending side, and still be listening.
+    @scanned = 0       // If it was a web page, the listener has thrown its input away.
     return true
   }
 
