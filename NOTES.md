@@ -7,6 +7,18 @@
   too, close the window earlier by the stop's service time.
 - **What if a better round is on its way when she accepts?** The call ends with that better round.
   She still has the one that she saw, and may use either.
+- **Should hanging up end her calls at once?** A hang-up looks like closing only the sending side
+  until the server next writes. So calls with nothing to send keep their cores, and the connection
+  its place, for up to five minutes. Eight such hang-ups fill a server that has 512 MB. The other
+  ways are to end calls when the sending side closes, or to add a heartbeat to the protocol.
+- **Will travel times mark roads as closed?** Stops are put in one at a time. If depot, 2, 1, depot
+  is the only way round, neither fits alone and both are called unplaced. With half of the roads
+  closed, about a quarter of small jobs serve fewer stops than they could. Putting stops in by pairs
+  would find more of them, and slow every search.
+- **On a slow link, may updates be skipped to keep a deadline?** Here every one is sent, and a
+  `done` waits behind them. At 2 Mbit/s, twenty vans of 500 stops are done about 2 s late.
+- **Should an improving call also get more time than another connection's stuck one?** Here it
+  doesn't, so that no dispatcher can take another's share.
 
 ## What must always hold
 1. No stop is lost or visited twice: each is in the round once, or else on the unplaced list once.
@@ -16,6 +28,7 @@
 4. Every call ends exactly once, at its deadline or when I accept it, with the best round found.
 5. A stop isn't called unplaced if it could simply be slotted into the round.
 6. Calls that are still improving get more time, and one van never shuts out the others.
+7. Other dispatchers' requests and searches don't hold up my deadlines or my accepts.
 
 ## Other rules
 - A deadline counts from when the server takes up the request. A deadline of 0 gets the first round.
@@ -23,18 +36,23 @@
   search gives up after 20 steps for each pair of stops without a better round.
 - A call that improved within its last 10 slices of search gets 4 times the slices of one that
   hasn't, and 16 times those of one that has gone 100, but never more than one core. That is within
-  one connection. Connections take equal turns, whether or not their calls are improving.
+  one connection.
+- Connections take equal turns, whatever they send, though a new one's first slices go ahead. A turn
+  is one slice for each of as many of its calls as there are cores.
 - Time that a call got while cores were spare isn't held against it when more vans come.
 - Requests that have arrived are taken up before any more searching, so every van gets its first
-  round before any gets a better one.
+  round before any gets a better one. A connection's other replies wait while one is taken up, which
+  takes about 10 ms for 500 stops, and 0.1 s for the most awkward job.
 - No update is skipped. If a client stops reading, her connection's requests, searches and `done`
-  messages wait for her, and it's reset after a minute.
+  messages wait for her, and it's reset after a minute. Meanwhile the server takes in at most
+  80 MiB of her requests, so she has to read as she goes if she sends more than that.
 - The same job always gets the same rounds in the same order. More time only gets further.
 - An accept that crosses with the deadline's `done` is refused with `no_such_call`.
 - A name belongs to its connection, and can be used again after its `done`.
 - An unknown field makes a request invalid, so that a misspelled `end` isn't ignored.
-- A line that names no call, even a blank one, closes the connection. So does a minute of silence
-  with no call open, or in the middle of a line.
+- A line that names no call closes the connection. That includes one that's blank or isn't JSON, or
+  whose name is empty or too long. So does a minute of silence with no call open, or in the middle
+  of a line.
 - A client may close her sending side, and her calls still run to their deadlines.
-- Calls end with their connection, and nothing is saved. A connection that's reset, or stopped at
-  the process's memory limit, gets no `done`.
+- Calls end once their connection is found to be gone, and nothing is saved. A connection that's
+  reset, or stopped at the process's memory limit, gets no `done`.
