@@ -50,6 +50,17 @@ test "a small town gets the best round that there is" {
   }
 }
 
+// The quickest way round any two of these stops leaves no room for the third.
+test "a stop is served even if that takes the others in a slower order" {
+  job = Job {
+    start: 0,
+    stops: [window(251, 1151, 30), window(344, 1244, 30), window(334, 1234, 30)],
+    travel: [[0, 530, 106, 241], [530, 0, 577, 333], [106, 577, 0, 328], [241, 333, 328, 0]],
+  }
+
+  expect orders_found(job, 10).last() == [2, 3, 1]
+}
+
 test "it finds room for stops that the first round left out" {
   job = town(each(1, 2, 3), 60, 1500)
   orders = orders_found(job, 20)
