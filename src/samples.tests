@@ -32,12 +32,17 @@ pub fn scrambled(seed: u32, count: Size) -> Job {
   Job { start: Seconds(start), end: Seconds(start + day + rng.below(20)), stops, travel }
 }
 
+// The travel times between places on a grid of streets.
+fn streets(places: Size, edit rng: random.Rng) -> List<List<Seconds>> {
+  corners = List.filled_by(places, _ => (rng.below(600), rng.below(600)))
+  corners.map(a => corners.map(b => Seconds((a.0 - b.0).abs() + (a.1 - b.1).abs())))
+}
+
 // Stops on a grid of streets. Their windows are `width` long and lie around a hidden round, so they
 // can all be served, unless `squeeze` is over 1 and packs the windows that many times closer.
 pub fn town(seed: u32, count: Size, width: Size, squeeze: Int = 1) -> Job {
   var rng = random.new(seed)
-  corners = List.filled_by(count + 1, _ => (rng.below(600), rng.below(600)))
-  travel = corners.map(a => corners.map(b => Seconds((a.0 - b.0).abs() + (a.1 - b.1).abs())))
+  travel = streets(count + 1, edit rng)
 
   // The hidden round always goes to one of the two nearest stops, which leaves little slack.
   var left = List.filled_by(count, i => i + 1), stops = List.filled(count, window(0, 0))
@@ -51,6 +56,19 @@ pub fn town(seed: u32, count: Size, width: Size, squeeze: Int = 1) -> Job {
     now += 60
     here = stop
   }
+
+  Job { start: 0, stops, travel }
+}
+
+// Stops on a grid of streets whose customers chose their own windows, all early in the day. So they
+// compete, and the round that serves the most is often a roundabout one.
+pub fn rush_hour(seed: u32, count: Size, width: Size) -> Job {
+  var rng = random.new(seed)
+  travel = streets(count + 1, edit rng)
+  stops = List.filled_by(count, _ => {
+    opens = rng.below(100 * count)
+    window(Seconds(opens), Seconds(opens + width), service: 30)
+  })
 
   Job { start: 0, stops, travel }
 }

@@ -1,5 +1,5 @@
 import ./model
-import ./samples { along_a_road, scrambled, town, window }
+import ./samples { along_a_road, rush_hour, scrambled, town, window }
 
 // Returns the first order and each one that's found in this many slices.
 fn orders_found(job: Job, slices: Int) -> List<List<Int>> {
@@ -48,6 +48,18 @@ test "a small town gets the best round that there is" {
       expect score(job, orders_found(job, 10).last() else []) == model.optimum(job)
     }
   }
+}
+
+// The rare town that traps a search only shows up among thousands.
+test "so does every small town whose windows compete" {
+  set_time_limit(120s)
+  (count, width) = (each(4, 5, 6), each(800, 1000))
+  missed = List.filled_by(1000, seed => u32(seed)).filter(seed => {
+    job = rush_hour(seed, count, width)
+    score(job, orders_found(job, 10).last() else []) != model.optimum(job)
+  })
+
+  expect missed == []
 }
 
 // The quickest way round any two of these stops leaves no room for the third.
