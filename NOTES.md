@@ -33,7 +33,7 @@
 ## Other rules
 - A deadline counts from when the server takes up the request. A deadline of 0 gets the first round.
 - A call stays open until it's accepted or its deadline comes, even if its search has given up. A
-  search gives up after 20 steps for each pair of stops without a better round.
+  search gives up after 30 steps for each pair of stops without a better round.
 - A call that improved within its last 10 slices of search gets 4 times the slices of one that
   hasn't, and 16 times those of one that has gone 100, but never more than one core. That is within
   one connection.

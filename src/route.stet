@@ -308,6 +308,25 @@ pub fn Route.take_out(edit self, job: Job, from: Int, length: Int) {
   @measure(job)
 }
 
+// Tries one unplaced stop in one slot, both picked at random, and leaves it there if it fits.
+pub fn Route.try_any_slot(edit self, job: Job, edit rng: random.Rng) {
+  proved require @is_sound(job)
+  claim never panics
+  claim @is_sound(job)
+
+  if @unplaced.is_empty() { return }
+
+  which = rng.below(@unplaced.size)
+  stop = @unplaced[which]
+  at = rng.between(1, @places.size - 1)
+  front = @heads[at - 1].then(job, stretch.visiting(job, stop)) else return
+  if front.then(job, @tails[at]) is none { return }
+
+  proof three_join(job, @places[..at], [stop], @places[at..])
+  @places.insert(at, @unplaced.remove(which))
+  @measure(job)
+}
+
 // Fills the route in a random order, or else roughly with the cheapest stops first. The first finds
 // room for awkward stops, and the second serves more of them when they can't all fit.
 pub fn Route.refill(edit self, job: Job, edit rng: random.Rng) {

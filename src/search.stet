@@ -6,8 +6,11 @@ import ./round { is_fit_to_send }
 import ./route { Route, full_route_leaves_no_room, sound_route_has_good_order }
 
 const longest_cut = 10
-const patience = 20  // The fruitless steps, for each pair of stops, after which a search gives up.
 const cooling_steps_per_stop = 30
+
+// The fruitless steps, for each pair of stops, after which a search is stuck and then gives up.
+const stuck_after = 20
+const patience = 30
 
 // Work is counted and not timed, so that it's repeatable. A unit is about one slot tried for a
 // stop.
@@ -76,6 +79,10 @@ pub fn Search.is_exhausted(self, job: Job) -> Bool {
   @fruitless_steps >= patience * job.stops.size * job.stops.size
 }
 
+fn Search.is_stuck(self, job: Job) -> Bool {
+  @fruitless_steps >= stuck_after * job.stops.size * job.stops.size
+}
+
 // Returns a copy of the current route with up to three stretches cut out, put back and polished.
 fn Search.shaken(edit self, job: Job) -> Route {
   proved require @is_for(job)
@@ -94,6 +101,9 @@ fn Search.shaken(edit self, job: Job) -> Route {
     trial.take_out(job, from, length)
   }
 
+  // A refill puts each stop in its cheapest slot, and some rounds can't be reached that way. Trying
+  // other slots mostly wastes the step, so it's the last resort.
+  if @is_stuck(job) { trial.try_any_slot(job, edit @rng) }
   trial.refill(job, edit @rng)
   for stop in touched { trial.improve_around(job, stop) }
 

@@ -87,17 +87,17 @@ test "a small search soon gives up" {
   expect search.is_exhausted(job)
 }
 
-test "a search gives up after twenty steps for each pair of stops without a better round" {
+test "a search gives up after thirty steps for each pair of stops without a better round" {
   // No stop can be reached in time, so no step is fruitful.
   job = along_a_road(List.filled(10, window(0, 0)))
   var search = Search.new(job)
   while not search.is_exhausted(job) { expect search.run_slice(job) == [] }
-  expect search.steps == 20 * 10 * 10
+  expect search.steps == 30 * 10 * 10
 }
 
 test "a better round renews a search's patience" {
   job = town(1, 10, 1500, squeeze: 2)
   var search = Search.new(job)
   while not search.is_exhausted(job) { _ = search.run_slice(job) }
-  expect search.steps > 20 * 10 * 10
+  expect search.steps > 30 * 10 * 10
 }
