@@ -370,6 +370,19 @@ def running_out_of_memory_only_refuses_new_calls():
     check_call(replies + client.until_done(), "0", LARGEST[0], "accepted")
 
 
+def a_full_server_turns_away_a_newcomer_and_keeps_its_calls(room):
+    job = town(1, 5, 900)
+    clients = [Client() for _ in range(room)]
+    for client in clients:
+        client.send(plan("a", job, 300_000))
+    firsts = [client.reply() for client in clients]
+
+    assert Client().reply() == {"type": "goodbye", "reason": "full"}
+    for client, first in zip(clients, firsts):
+        client.send(accept("a"))
+        check_call([first] + client.until_done(), "a", job, "accepted")
+
+
 @contextmanager
 def running_server(**settings):
     command = [os.environ["PROGRAM"], "--listen", f"127.0.0.1:{PORT}"]
@@ -399,6 +412,9 @@ def main():
 
     with running_server(STET_MEMORY="8G"):
         connections_take_equal_turns()
+
+    with running_server(STET_MEMORY="512M"):
+        a_full_server_turns_away_a_newcomer_and_keeps_its_calls(room=8)
 
     with running_server(STET_MEMORY="128M"):
         running_out_of_memory_only_refuses_new_calls()
