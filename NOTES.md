@@ -19,6 +19,9 @@
   `done` waits behind them. At 2 Mbit/s, twenty vans of 500 stops are done about 2 s late.
 - **Should an improving call also get more time than another connection's stuck one?** Here it
   doesn't, so that no dispatcher can take another's share.
+- **Can everyone who reaches the port be trusted?** Here there's no sign-in, and no quota of memory.
+  With 512 MB, eight connections take every place, and about 300 vans of 500 stops get everyone's
+  new calls refused as `busy`. Open calls carry on. A quota would also cap an honest dispatcher.
 
 ## What must always hold
 1. No stop is lost or visited twice: each is in the round once, or else on the unplaced list once.
