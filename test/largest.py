@@ -59,6 +59,10 @@ class Client:
         self.lines = self.socket.makefile("rb")
         self.send = self.socket.sendall
 
+    def hang_up(self):
+        self.lines.close()
+        self.socket.close()
+
     def reply(self):
         return json.loads(self.lines.readline())
 
@@ -383,6 +387,20 @@ def a_full_server_turns_away_a_newcomer_and_keeps_its_calls(room):
         check_call([first] + client.until_done(), "a", job, "accepted")
 
 
+def callers_who_have_hung_up_leave_their_places(room):
+    job = town(1, 1, 900)
+    for _ in range(room):
+        client = Client()
+        client.send(plan("a", job, 300_000))
+        assert client.reply()["type"] == "update"
+        client.hang_up()
+
+    time.sleep(7)
+    for client in [Client() for _ in range(room)]:
+        client.send(plan("a", job, 0))
+        check_call(client.until_done(), "a", job, "deadline")
+
+
 @contextmanager
 def running_server(**settings):
     command = [os.environ["PROGRAM"], "--listen", f"127.0.0.1:{PORT}"]
@@ -415,6 +433,9 @@ def main():
 
     with running_server(STET_MEMORY="512M"):
         a_full_server_turns_away_a_newcomer_and_keeps_its_calls(room=8)
+
+    with running_server(STET_MEMORY="512M"):
+        callers_who_have_hung_up_leave_their_places(room=8)
 
     with running_server(STET_MEMORY="128M"):
         running_out_of_memory_only_refuses_new_calls()
