@@ -1,4 +1,6 @@
 // These tests are of callers who hang up, or who close their sending side and keep listening.
+import net
+import tasks
 import server/listener
 import server/scenarios { close, wait }
 import ./client { plan, send }
@@ -48,5 +50,107 @@ test "eight callers who have hung up leave room for eight more" {
     for i in 0..8 {
       expect send("new-{i}", plan("a", one_stop)) == update("a") + done("a", "deadline")
     }
+  })
+}
+
+// What a caller hears, and how long after she connected.
+type Heard = line(Duration, Text) | closed(Duration)
+
+// A scenario's named connections can't close just one side, so a Caller has a socket of her own.
+type Caller { socket: net.Conn, connected_at: MonotonicTime }
+
+fn Caller.new(requests: Str) -> Caller {
+  :ok(socket) = Net.connect("127.0.0.1", scenarios.port) else panic("the server is listening")
+  caller = Caller { socket, connected_at: Clock.monotonic() }
+  expect Net.write(caller.socket, requests) is :sent
+  caller
+}
+
+// This rounds down to 10 ms, since the simulated network takes a millisecond or so.
+fn Caller.elapsed(self) -> Duration { 10ms * ((Clock.monotonic() - @connected_at).ms() / 10) }
+
+fn Caller.listen(self, time: Duration) -> List<Heard> {
+  var heard = List<Heard>(), bytes = List<u8>()
+  tasks.limit_waits(
+    time,
+    () => loop {
+      match Net.read(@socket, edit bytes, 1 << 16) {
+        :ok(_) => while bytes.find('\n') is some(end) {
+          heard.push(:line(@elapsed(), bytes[..end + 1].utf8_lossy()))
+          bytes.remove_range(0, end + 1)
+        }
+        :closed => return heard.push(:closed(@elapsed()))
+        :timed_out | :canceled => return
+        :malformed => panic("the connection was reset")
+      }
+    },
+  )
+
+  expect bytes.is_empty()
+  heard
+}
+
+type Leaving = stays | closes_sending_side | hangs_up | hangs_up_in_a_line | resets
+
+// These times are in tenths of a second.
+type Deadline = Int where 0 <= it <= 120
+type Deadlines = List<Deadline> where it.size <= 4
+type Pause = Int where 0 <= it <= 30
+
+data Visit { deadlines: Deadlines, leaves_after: Pause, leaving: Leaving }
+type Visits = List<Visit> where 1 <= it.size <= 4
+
+// All that a caller who keeps listening should hear, in no particular order.
+fn Visit.owed(self) -> List<Heard> {
+  left_at = 100ms * @leaves_after
+  var owed = List<Heard>(), closed_at = left_at
+  for van, tenths in @deadlines {
+    (ends_at, reason) = if @leaving == :stays or 100ms * tenths <= left_at + 5s {
+      (100ms * tenths, "deadline")
+    } else {
+      (left_at + 5s, "closing")
+    }
+
+    owed.extend([:line(0s, update("{van}")), :line(ends_at, done("{van}", reason))])
+    closed_at = max(closed_at, ends_at)
+  }
+
+  if @leaving != :stays { owed.push(:closed(closed_at)) }
+  owed
+}
+
+// Plans the vans and leaves. Just over five seconds later, `newcomer` has to find a free place.
+fn Visit.play(self, newcomer: Str) {
+  plans = List.filled_by(@deadlines.size, van => plan("{van}", one_stop, 100 * @deadlines[van]))
+  caller = Caller(plans.join(""))
+  var heard = caller.listen(100ms * @leaves_after)
+  match @leaving {
+    :stays => {}
+    :closes_sending_side => Net.shutdown(caller.socket)
+    :hangs_up => Net.close(caller.socket)
+    :hangs_up_in_a_line => {
+      expect Net.write(caller.socket, `{"type"`) is :sent
+      Net.close(caller.socket)
+    }
+    :resets => net.reset(caller.socket)
+  }
+
+  tasks.all(
+    () => if @leaving is :stays | :closes_sending_side {
+      heard.append(caller.listen(20s))
+      expect heard.size == @owed().size and @owed().all(owed => heard.has(owed))
+    },
+    () => if @leaving != :stays {
+      _ = tasks.sleep(5010ms)
+      expect send(newcomer, plan("a", one_stop)) == update("a") + done("a", "deadline")
+    },
+  )
+}
+
+test "however a caller leaves, her own calls and her place last five seconds at most" (
+  visits: Visits,
+) {
+  with_server(places: visits.size, () => {
+    tasks.each_index(visits.size, i => visits[i].play(newcomer: "new-{i}"))
   })
 }
