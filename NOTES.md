@@ -7,10 +7,6 @@
   too, close the window earlier by the stop's service time.
 - **What if a better round is on its way when she accepts?** The call ends with that better round.
   She still has the one that she saw, and may use either.
-- **Should hanging up end her calls at once?** A hang-up looks like closing only the sending side
-  until the server next writes. So calls with nothing to send keep their cores, and the connection
-  its place, for up to five minutes. Eight such hang-ups fill a server that has 512 MB. The other
-  ways are to end calls when the sending side closes, or to add a heartbeat to the protocol.
 - **Will travel times mark roads as closed?** Stops are put in one at a time. If depot, 2, 1, depot
   is the only way round, neither fits alone and both are called unplaced. With half of the roads
   closed, about a quarter of small jobs serve fewer stops than they could. Putting stops in by pairs
@@ -28,10 +24,13 @@
 2. The van can really drive the round: it makes every delivery inside its window, and is back by
    the end of its shift.
 3. Each update serves more stops than the last, or as many in less time.
-4. Every call ends exactly once, at its deadline or when I accept it, with the best round found.
+4. Every call ends exactly once, with the best round found: at its deadline, when I accept it, or as
+   my connection closes. That holds too if I close my sending side and keep listening.
 5. A stop isn't called unplaced if it could simply be slotted into the round.
 6. Calls that are still improving get more time, and one van never shuts out the others.
 7. Other dispatchers' requests and searches don't hold up my deadlines or my accepts.
+8. A caller who has hung up doesn't keep a place or a core from me for more than a few seconds.
+9. Another caller's hang-up never shortens my calls.
 
 ## Other rules
 - A deadline counts from when the server takes up the request. A deadline of 0 gets the first round.
@@ -56,6 +55,5 @@
 - A line that names no call closes the connection. That includes one that's blank or isn't JSON, or
   whose name is empty or too long. So does a minute of silence with no call open, or in the middle
   of a line.
-- A client may close her sending side, and her calls still run to their deadlines.
 - Calls end once their connection is found to be gone, and nothing is saved. A connection that's
   reset, or stopped at the process's memory limit, gets no `done`.

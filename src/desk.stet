@@ -9,19 +9,39 @@ import ./share { Share, most_credit }
 
 const max_open_calls = 100
 
-pub type Desk { open: List<Open> = [] }
+// How long calls go on once the caller's input has ended. She may be listening, or have hung up.
+const grace_period = 5s
+
+// `closes_at` is when the grace period ends, if it has begun.
+pub type Desk { open: List<Open> = [], closes_at: MonotonicTime? = none }
   // A name means one call.
   claim every i in 0..@open.size {
     every j in 0..i { @open[i].call.id != @open[j].call.id }
   }
   claim @open.size <= max_open_calls
   claim every open in @open { open.search.is_for(open.call.job.value) }
+  claim every method except [end_requests] { @closes_at == old @closes_at }
 
 data Open { call: Call, search: Search, share: Share }
 
 fn Open.is_searching(self) -> Bool { not @search.is_exhausted(@call.job.value) }
 
-pub fn Desk.new() -> Desk { Desk {} }
+data TimeLimit { at: MonotonicTime, reason: Ending }
+
+// The reason goes by which comes first, even if both have passed when the clock is next read.
+fn Open.time_limit(self, closes_at: MonotonicTime?) -> TimeLimit {
+  if closes_at is some(at) and at < @call.deadline {
+    TimeLimit { at, reason: :closing }
+  } else {
+    TimeLimit { at: @call.deadline, reason: :deadline }
+  }
+}
+
+pub fn Desk.new() -> Desk {
+  claim result.open.is_empty() and result.closes_at is none
+
+  Desk {}
+}
 
 pub fn Desk.is_empty(self) -> Bool { @open.is_empty() }
 
@@ -79,31 +99,47 @@ pub fn Desk.accept(edit self, id: CallId) -> Reply {
   :done(@open.remove(at).call.last_word(:accepted))
 }
 
+// Begins the grace period, since no more requests can come. Saying so again doesn't extend it.
+pub fn Desk.end_requests(edit self, now: MonotonicTime) {
+  claim @closes_at == some((old @closes_at) else (now + 5s))
+  claim identical(@open, old @open)
+
+  if @closes_at is none { @closes_at = now + grace_period }
+}
+
+// When the next call runs out of time, at its own deadline or at the end of the grace period.
 pub fn Desk.next_deadline(self) -> MonotonicTime? {
   claim (result is none) == @open.is_empty()
   claim if result is some(next) {
-    (any open in @open { open.call.deadline == next })
+    (@closes_at == next or any open in @open { open.call.deadline == next })
+      and (if @closes_at is some(closes_at) { next <= closes_at })
       and every open in @open { next <= open.call.deadline }
   }
 
-  @open.map(open => open.call.deadline).min()
+  @open.map(open => open.time_limit(@closes_at).at).min()
 }
 
 pub fn Desk.end_overdue(edit self, now: MonotonicTime) -> List<Reply> {
   claim every open in @open { open.call.deadline > now }
   claim result.size + @open.size == (old @open).size
   claim every open in old @open {
-    if open.call.deadline <= now {
+    if open.call.deadline <= now and open.call.deadline <= (@closes_at else now) {
       result.has(:done(open.call.last_word(:deadline)))
+    } else if @closes_at is some(closes_at) and closes_at <= now {
+      result.has(:done(open.call.last_word(:closing)))
     } else {
       @open.has(open)
     }
   }
 
+  // Whatever deadlines she gave, no call is left to hold the place of a caller who has gone.
+  claim if @closes_at is some(closes_at) and closes_at <= now { @open.is_empty() }
+
+  closes_at = @closes_at
   replies = @open
-    .filter(open => open.call.deadline <= now)
-    .map(open => Reply.done(open.call.last_word(:deadline)))
-  @open.retain(open => open.call.deadline > now)
+    .filter(open => open.time_limit(closes_at).at <= now)
+    .map(open => Reply.done(open.call.last_word(open.time_limit(closes_at).reason)))
+  @open.retain(open => open.time_limit(closes_at).at > now)
   replies
 }
 

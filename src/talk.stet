@@ -58,6 +58,7 @@ fn serve(edit connection: listener.Connection, edit desk: Desk) {
       send(edit connection, [answer(edit desk, line)])
     } else if desk.next_deadline() is some(deadline) {
       if listener.is_draining() { fail listener.EndReason.draining }
+      if input.has_ended { desk.end_requests(Clock.monotonic()) }
       if Helpers.is_over() {
         if input.wait(edit connection, 0s) { continue }  // Requests come before more searching.
         Helpers.start(desk.next_to_search(cores.count()).map(id => desk.next_slice(id)))
