@@ -48,6 +48,8 @@
 - No update is skipped. If a client stops reading, her connection's requests, searches and `done`
   messages wait for her, and it's reset after a minute. Meanwhile the server takes in at most
   80 MiB of her requests, so she has to read as she goes if she sends more than that.
+- If she closes her sending side while the server is waiting for her to read, that waits too, and
+  her five seconds begin once she reads again.
 - The same job always gets the same rounds in the same order. More time only gets further.
 - An accept that crosses with the deadline's `done` is refused with `no_such_call`.
 - A name belongs to its connection, and can be used again after its `done`.

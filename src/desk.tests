@@ -87,6 +87,19 @@ test "a deadline in the middle of a search returns the last round that was sent"
   expect desk.next_to_search(8) == ["b"]
 }
 
+test "a deadline wins a tie with the grace period, however late the clock is read" {
+  start = Clock.monotonic()
+  var desk = Desk.new()
+  desk.open_van("a", start, deadline_ms: 5000)
+  desk.open_van("b", start, deadline_ms: 5001)
+  desk.end_requests(start)
+
+  expect desk.end_overdue(start + 4999ms) == []
+  expect desk.end_overdue(start + each(5s, 50s)) is [:done(a), :done(b)]
+    and a.reason == :deadline
+    and b.reason == :closing
+}
+
 test "a slice that outlives its call leaves no trace, even on a new call of the same name" {
   now = Clock.monotonic()
   var desk = Desk.new()

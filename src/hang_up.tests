@@ -2,8 +2,8 @@
 import net
 import tasks
 import server/listener
-import server/scenarios { close, wait }
-import ./client { plan, send }
+import server/scenarios { close, send_sigterm, wait }
+import ./client { accept, plan, send }
 import ./talk
 
 with scenarios
@@ -152,5 +152,91 @@ test "however a caller leaves, her own calls and her place last five seconds at 
 ) {
   with_server(places: visits.size, () => {
     tasks.each_index(visits.size, i => visits[i].play(newcomer: "new-{i}"))
+  })
+}
+
+// Sends the requests, closes the sending side, and returns all that she hears.
+fn send_and_listen(requests: Str) -> List<Heard> {
+  caller = Caller(requests)
+  Net.shutdown(caller.socket)
+  caller.listen(20s)
+}
+
+test "a script that sends its van and then only listens gets its deadline" {
+  with_server(places: 1, () => {
+    expect send_and_listen(plan("a", one_stop, 3000))
+      == [:line(0s, update("a")), :line(3s, done("a", "deadline")), :closed(3s)]
+  })
+}
+
+test "a deadline of five seconds is kept, and a longer one is cut short" {
+  with_server(places: 1, () => {
+    expect send_and_listen(plan("a", one_stop, 5000) + plan("b", one_stop, 300_000)) == [
+      :line(0s, update("a")),
+      :line(0s, update("b")),
+      :line(5s, done("a", "deadline")),
+      :line(5s, done("b", "closing")),
+      :closed(5s),
+    ]
+  })
+}
+
+test "the five seconds count from when her input ends" {
+  with_server(places: 1, () => {
+    caller = Caller(plan("a", one_stop, 300_000))
+    expect caller.listen(2s) == [:line(0s, update("a"))]
+    Net.shutdown(caller.socket)
+    expect caller.listen(20s) == [:line(7s, done("a", "closing")), :closed(7s)]
+  })
+}
+
+test "a silent caller keeps her whole deadline when another hangs up" {
+  with_server(places: 2, () => {
+    caller = Caller(plan("a", one_stop, 7000))
+    expect caller.listen(100ms) == [:line(0s, update("a"))]
+    expect send("bob", plan("a", one_stop, 300_000)) == update("a")
+    close("bob")
+    expect caller.listen(20s) == [:line(7s, done("a", "deadline"))]
+  })
+}
+
+test "a last accept with no newline is answered at once" {
+  with_server(places: 1, () => {
+    expect send_and_listen(plan("a", one_stop, 300_000) + accept("a").trim_end())
+      == [:line(0s, update("a")), :line(0s, done("a", "accepted")), :closed(0s)]
+  })
+}
+
+test "a shutdown doesn't wait for the five seconds" {
+  with_server(places: 1, () => {
+    caller = Caller(plan("a", one_stop, 300_000))
+    Net.shutdown(caller.socket)
+    expect caller.listen(900ms) == [:line(0s, update("a"))]
+    tasks.all(
+      () => send_sigterm(),
+      () => {
+        expect caller.listen(20s) == [
+          :line(1s, done("a", "closing")),
+          :line(1s, `{"type":"goodbye","reason":"shutdown"}` + "\n"),
+          :closed(1s),
+        ]
+      },
+    )
+  })
+}
+
+// The refusals are more than the 64 KB that the network holds, so her last plan waits for her.
+test "the five seconds don't begin while a request has yet to be taken up" {
+  mistakes = accept("n".repeat(200)).repeat(400)
+  with_server(places: 1, () => {
+    caller = Caller(plan("a", one_stop, 300_000) + mistakes + plan("b", one_stop, 5000).trim_end())
+    Net.shutdown(caller.socket)
+    wait(20s)
+    expect caller.listen(20s)[401..] == [
+      :line(20s, update("b")),
+      :line(25s, done("a", "closing")),
+      :line(25s, done("b", "deadline")),
+      :closed(25s),
+    ]
   })
 }

@@ -16,6 +16,7 @@ PORT = int(os.environ["PORT"])
 MAX_STOPS = 500
 MAX_LINE = 4 << 20
 LAST_SECOND = 2**32 - 1
+GRACE_PERIOD = 5
 
 # How late replies may be, in seconds. A busy machine holds up a few, and a slow server all of them.
 USUAL_DELAY = 0.05
@@ -330,6 +331,22 @@ def closing_the_sending_side_still_gets_every_round():
     assert client.lines.read() == b""
 
 
+def updates_do_not_put_off_the_end_of_the_grace_period(jobs):
+    client = Client()
+    client.send(b"".join(plan(str(van), job, 300_000) for van, job in enumerate(jobs)))
+    client.socket.shutdown(socket.SHUT_WR)
+    replies = [client.reply()]
+    while replies[-1]["call"] != str(len(jobs) - 1):
+        replies.append(client.reply())
+
+    taken_up = time.monotonic()
+    replies += client.until_done(len(jobs))
+    assert abs(time.monotonic() - taken_up - GRACE_PERIOD) <= WORST_DELAY
+    assert client.lines.read() == b""
+    for van, job in enumerate(jobs):
+        assert check_call(replies, str(van), job, "closing") > 1
+
+
 def the_limits_are_exact():
     places = range(MAX_STOPS + 1)
     job = {
@@ -436,6 +453,10 @@ def main():
 
     with running_server(STET_MEMORY="512M"):
         callers_who_have_hung_up_leave_their_places(room=8)
+
+    with running_server(STET_MEMORY="512M"):
+        updates_do_not_put_off_the_end_of_the_grace_period([town(n, 200, 7200) for n in range(20)])
+        updates_do_not_put_off_the_end_of_the_grace_period(LARGEST * 5)
 
     with running_server(STET_MEMORY="128M"):
         running_out_of_memory_only_refuses_new_calls()
