@@ -1,23 +1,7 @@
 # Notes
 
 ## Open questions
-- **What is a round's time?** Here it runs from the van's fixed start until it's back at the depot,
-  waiting included. A round that drives less but gets back no sooner isn't an update.
-- **Must a delivery end inside its window?** Here it only has to begin there. To have it end there
-  too, close the window earlier by the stop's service time.
-- **What if a better round is on its way when she accepts?** The call ends with that better round.
-  She still has the one that she saw, and may use either.
-- **Will travel times mark roads as closed?** Stops are put in one at a time. If depot, 2, 1, depot
-  is the only way round, neither fits alone and both are called unplaced. With half of the roads
-  closed, about a quarter of small jobs serve fewer stops than they could. Putting stops in by pairs
-  would find more of them, and slow every search.
-- **On a slow link, may updates be skipped to keep a deadline?** Here every one is sent, and a
-  `done` waits behind them. At 2 Mbit/s, twenty vans of 500 stops are done about 2 s late.
-- **Should an improving call also get more time than another connection's stuck one?** Here it
-  doesn't, so that no dispatcher can take another's share.
-- **Can everyone who reaches the port be trusted?** Here there's no sign-in, and no quota of memory.
-  With 512 MB, eight connections take every place, and about 300 vans of 500 stops get everyone's
-  new calls refused as `busy`. Open calls carry on. A quota would also cap an honest dispatcher.
+None.
 
 ## What must always hold
 1. No stop is lost or visited twice: each is in the round once, or else on the unplaced list once.
@@ -45,17 +29,20 @@
 - Requests that have arrived are taken up before any more searching, so every van gets its first
   round before any gets a better one. A connection's other replies wait while one is taken up, which
   takes about 10 ms for 500 stops, and 0.1 s for the most awkward job.
-- No update is skipped. If a client stops reading, her connection's requests, searches and `done`
-  messages wait for her, and it's reset after a minute. Meanwhile the server takes in at most
-  80 MiB of her requests, so she has to read as she goes if she sends more than that.
+- If a client stops reading, her connection's requests, searches and `done` messages wait for her,
+  and it's reset after a minute. Meanwhile the server takes in at most 80 MiB of her requests, so
+  she has to read as she goes if she sends more than that.
 - If she closes her sending side while the server is waiting for her to read, that waits too, and
   her five seconds begin once she reads again.
 - The same job always gets the same rounds in the same order. More time only gets further.
+- A round that drives less but gets the van back no sooner isn't an update.
 - An accept that crosses with the deadline's `done` is refused with `no_such_call`.
 - A name belongs to its connection, and can be used again after its `done`.
 - An unknown field makes a request invalid, so that a misspelled `end` isn't ignored.
 - A line that names no call closes the connection. That includes one that's blank or isn't JSON, or
   whose name is empty or too long. So does a minute of silence with no call open, or in the middle
   of a line.
+- All callers share the server's memory. With 512 MB, about 300 vans of 500 stops get everyone's new
+  calls refused as `busy`. Open calls carry on.
 - Calls end once their connection is found to be gone, and nothing is saved. A connection that's
   reset, or stopped at the process's memory limit, gets no `done`.
