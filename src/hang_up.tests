@@ -123,7 +123,9 @@ fn Visit.owed(self) -> List<Heard> {
 fn Visit.play(self, newcomer: Str) {
   plans = List.filled_by(@deadlines.size, van => plan("{van}", one_stop, 100 * @deadlines[van]))
   caller = Caller(plans.join(""))
-  var heard = caller.listen(100ms * @leaves_after)
+
+  // Her plans are taken up a millisecond after they're sent, but a close is seen at once.
+  var heard = caller.listen(1ms + 100ms * @leaves_after)
   match @leaving {
     :stays => {}
     :closes_sending_side => Net.shutdown(caller.socket)
@@ -188,6 +190,11 @@ test "the five seconds count from when her input ends" {
     Net.shutdown(caller.socket)
     expect caller.listen(20s) == [:line(7s, done("a", "closing")), :closed(7s)]
   })
+}
+
+test "a deadline that comes just as the five seconds end is kept, though they began later" {
+  visit = Visit { deadlines: [80], leaves_after: 30, leaving: :closes_sending_side }
+  with_server(places: 1, () => visit.play(newcomer: "bob"))
 }
 
 test "a silent caller keeps her whole deadline when another hangs up" {
