@@ -18,8 +18,8 @@ None.
 
 ## Other rules
 - A deadline counts from when the server takes up the request. A deadline of 0 gets the first round.
-- A call stays open until it's accepted or its deadline comes, even if its search has given up. A
-  search gives up after 30 steps for each pair of stops without a better round.
+- A search gives up after 30 steps for each pair of stops without a better round. That doesn't end
+  its call.
 - A call that improved within its last 10 slices of search gets 4 times the slices of one that
   hasn't, and 16 times those of one that has gone 100, but never more than one core. That is within
   one connection.
@@ -44,5 +44,7 @@ None.
   of a line.
 - All callers share the server's memory. With 512 MB, about 300 vans of 500 stops get everyone's new
   calls refused as `busy`. Open calls carry on.
+- A caller whose machine drops off the network, without closing, looks like a quiet one. She keeps
+  her place until TCP finds her gone, which takes a few minutes.
 - Calls end once their connection is found to be gone, and nothing is saved. A connection that's
   reset, or stopped at the process's memory limit, gets no `done`.
