@@ -5,16 +5,20 @@ None.
 
 ## What must always hold
 1. No stop is lost or visited twice: each is in the round once, or else on the unplaced list once.
-2. The van can really drive the round: it makes every delivery inside its window, and is back by
-   the end of its shift.
+2. With its breaks, the van can really drive the round: it makes every delivery inside its window,
+   and is back by the end of its shift.
 3. Each update serves more stops than the last, or as many in less time.
 4. Every call ends exactly once, with the best round found: at its deadline, when I accept it, or as
    my connection closes. That holds too if I close my sending side and keep listening.
-5. A stop isn't called unplaced if it could simply be slotted into the round.
+5. A stop isn't called unplaced if it could simply be slotted into the round, with breaks moved or
+   added as needed.
 6. Calls that are still improving get more time, and one van never shuts out the others.
 7. Other dispatchers' requests and searches don't hold up my deadlines or my accepts.
 8. A caller who has hung up doesn't keep a place or a core from me for more than a few seconds.
 9. Another caller's hang-up never shortens my calls.
+10. No round costs my driver a break: each is taken whole and begins in its window, unless the van
+    is back by the time that window closes.
+11. A break never keeps the van out longer than that order of stops needs.
 
 ## Other rules
 - A deadline counts from when the server takes up the request. A deadline of 0 gets the first round.
@@ -36,6 +40,9 @@ None.
   her five seconds begin once she reads again.
 - The same job always gets the same rounds in the same order. More time only gets further.
 - A round that drives less but gets the van back no sooner isn't an update.
+- Where placings of the breaks tie, each break is put off for as long as it can be, or left out.
+- Each break that's left out is judged by its own `closes`. It needn't be over by `end`, or before
+  the next one's window closes.
 - An accept that crosses with the deadline's `done` is refused with `no_such_call`.
 - A name belongs to its connection, and can be used again after its `done`.
 - An unknown field makes a request invalid, so that a misspelled `end` isn't ignored.
