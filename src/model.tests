@@ -1,20 +1,35 @@
 // A slow, plain model of the rules, which shares no code with the server.
-import ./job { Job }
+import ./job { Break, Job }
 
-// Drives to the stops in this order. Returns how long that takes, or none if the van is ever late.
-pub fn drive(job: Job, order: [Int]) -> Int? {
-  var clock = Int(job.start), here = 0
-  for next in order {
-    clock += job.travel[here][next]
+// Drives to the stops in this order, with every placing of the breaks. Returns the least time that
+// takes, or none if the van is always late.
+pub fn drive(job: Job, order: [Int]) -> Int? { drive_on(job, order, 0, job.start, job.breaks) }
+
+// The driver is free `here` at `clock`, and has yet to take the `owed` breaks. Any of them may be
+// left out, even one before a break that's taken, so long as the van is back by its close.
+fn drive_on(job: Job, order: [Int], here: Int, clock: Int, owed: [Break]) -> Int? {
+  var best: Int? = none
+  if order.first() is some(next) {
     stop = job.stops[next - 1]
-    if clock < stop.opens { clock = stop.opens }
-    if clock > stop.closes { return none }
-    clock += stop.service
-    here = next
+    begins = max(clock + job.travel[here][next], Int(stop.opens))
+    if begins <= stop.closes {
+      best = drive_on(job, order[1..], next, begins + stop.service, owed)
+    }
+  } else {
+    back = clock + job.travel[here][0]
+    if back <= job.end and owed.all(pause => back <= pause.closes) { best = back - job.start }
   }
 
-  clock += job.travel[here][0]
-  if clock <= job.end { clock - job.start } else { none }
+  for i, pause in owed {
+    begins = max(clock, Int(pause.opens))
+    if begins > pause.closes { continue }
+    time = drive_on(job, order, here, begins + pause.seconds, owed[i + 1..]) else continue
+    if owed[..i].all(skipped => job.start + time <= skipped.closes) {
+      best = min(time, best else time)
+    }
+  }
+
+  best
 }
 
 // Returns whether a stop that isn't in `order` could be slotted in anywhere.

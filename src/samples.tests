@@ -1,6 +1,6 @@
 // Jobs for the tests.
 import random
-import ./job { Job, Seconds, Stop }
+import ./job { Break, Job, Seconds, Stop }
 
 pub fn window(opens: Seconds, closes: Seconds, service: Seconds = 0) -> Stop {
   Stop { opens, closes, service }
@@ -71,4 +71,20 @@ pub fn rush_hour(seed: u32, count: Size, width: Size) -> Job {
   })
 
   Job { start: 0, stops, travel }
+}
+
+// Adds one to three breaks at random, within `day` of the start, or else within the shift. Their
+// windows may touch, or be a single second, and one may last beyond the close of the next.
+pub fn with_breaks(seed: u32, job: Job, day: Int? = none) -> Job {
+  var rng = random.new(Int(seed) + 1)
+  length = day else Int(job.end - job.start)
+  count = rng.between(1, 3)
+  edges = List.filled_by(2 * count, _ => Seconds(job.start + rng.below(length + 1))).sorted()
+  breaks = List.filled_by(count, i => Break {
+    opens: edges[2 * i + Int(rng.chance(0.2))],
+    closes: edges[2 * i + 1],
+    seconds: Seconds(1 + rng.below(length / 6 + 1)),
+  })
+
+  Job { ..job, breaks }
 }
