@@ -6,13 +6,16 @@ import random
 import ./job { Job, depot }
 import ./round { back_at, is_good_order, leaves_no_room }
 import ./stretch { Stretch, can_visit, join, span, span_agrees_with_driving, spans_join }
+import ./timetable { Timetable }
+import ./timing
 
 const longest_move = 3  // Up to this many stops in a row are moved together.
 
 pub type Route {
-  places: List<Int>,     // the stops in order, with the depot at both ends
-  heads: List<Stretch>,  // heads[i] covers places[..=i]
-  tails: List<Stretch>,  // tails[i] covers places[i..]
+  places: List<Int>,             // the stops in order, with the depot at both ends
+  heads: List<Stretch>,          // heads[i] covers places[..=i]
+  tails: List<Stretch>,          // tails[i] covers places[i..]
+  timetable: Timetable? = none,  // none if the job has no breaks
   pub readonly unplaced: List<Int>,
 }
 
@@ -50,11 +53,14 @@ pub fn Route.new(job: Job) -> Route {
 
 pub fn Route.order(self) -> [Int] { @places[1..@places.size - 1] }
 
-pub fn Route.cost(self) -> Cost { cost_of(@tails[0]) }
+pub fn Route.cost(self) -> Cost {
+  cost = cost_of(@tails[0])
+  if @timetable is some(times) { Cost { ..cost, back_at: times.back_at } } else { cost }
+}
 
 fn cost_of(whole: Stretch) -> Cost { Cost { back_at: whole.earliest_end, busy: whole.busy } }
 
-// Works out `heads` and `tails` again after `places` has changed.
+// Works out `heads`, `tails` and `timetable` again after `places` has changed.
 fn Route.measure(edit self, job: Job) {
   proved require is_tour(job, @places)
   claim never panics
@@ -81,6 +87,9 @@ fn Route.measure(edit self, job: Job) {
   proof run_grows(job, @places, 0, last + 1)
   @tails[0] = joined(job, @heads[0], @tails[1])
   @heads[last] = @tails[0]
+  if not job.breaks.is_empty() {
+    @timetable = Timetable.of(job, @order()) else panic("every change leaves room for the breaks")
+  }
 }
 
 inline fn joined(job: Job, first: Stretch, second: Stretch) -> Stretch {
@@ -105,7 +114,19 @@ inline fn cheaper(
   if best is some(choice) and choice.cost <= cost { best } else { Choice { at, cost } }
 }
 
+// Only a slot with room for the breaks is chosen, but the costs leave them out. Exact costs would
+// make each step several times slower, and a large job's rounds worse. The search judges the whole
+// route with its breaks afterward.
 fn Route.cheapest_slot(self, job: Job, stop: Int) -> Choice? {
+  // Each call gets its own copy of the loop, so that a job with no breaks pays nothing for them.
+  if @timetable is some(times) {
+    @cheapest_slot_where(job, stop, at => times.has_room(job, at - 1, stop))
+  } else {
+    @cheapest_slot_where(job, stop, _ => true)
+  }
+}
+
+fn Route.cheapest_slot_where(self, job: Job, stop: Int, is_allowed: fn(Int) -> Bool) -> Choice? {
   proved require @is_on_time(job), 1 <= stop <= job.stops.size
   claim never panics
   claim if result is some(slot) {
@@ -137,7 +158,7 @@ fn Route.cheapest_slot(self, job: Job, stop: Int) -> Choice? {
       break
     }
 
-    if @tails[at].latest_start < visit.earliest_end { continue }
+    if @tails[at].latest_start < visit.earliest_end or not is_allowed(at) { continue }
     best = cheaper(job, best, at, @heads[at - 1], visit, @tails[at])
   }
 
@@ -236,16 +257,16 @@ fn Route.move_run(edit self, job: Job, from: Int, length: Int) {
     best = cheaper(job, best, at, @heads[at - 1], run, tail)
   }
 
-  passed = @gain(best) else return
-  spec after = moved(@places, from, end, passed)
+  Choice { at: passed, cost } = @gain(best) else return
+  var places = copy @places
   if passed < from {
-    swap_parts(edit @places[passed..end], from - passed)
+    swap_parts(edit places[passed..end], from - passed)
   } else {
-    swap_parts(edit @places[from..passed + 1], length)
+    swap_parts(edit places[from..passed + 1], length)
   }
 
-  prove @places == after
-  @measure(job)
+  prove places == moved(@places, from, end, passed)
+  @rearrange(job, places, cost.busy)
 }
 
 // Puts the first `count` items after the others.
@@ -281,16 +302,28 @@ fn Route.reverse_from(edit self, job: Job, from: Int) {
     best = cheaper(job, best, at, @heads[from - 1], reversed, @tails[at + 1])
   }
 
-  last = @gain(best) else return
-  spec after = turned(@places, from, last)
-  @places[from..last + 1].reverse()
-  prove @places == after
-  @measure(job)
+  Choice { at: last, cost } = @gain(best) else return
+  var places = copy @places
+  places[from..last + 1].reverse()
+  prove places == turned(@places, from, last)
+  @rearrange(job, places, cost.busy)
 }
 
-// Returns the choice's position if it's cheaper than the route as it stands.
-fn Route.gain(self, choice: Choice?) -> Int? {
-  if choice is some(found) and found.cost < @cost() { found.at } else { none }
+// Returns the choice if it's cheaper than the route as it stands, leaving the breaks out of both.
+fn Route.gain(self, choice: Choice?) -> Choice? {
+  if choice is some(found) and found.cost < cost_of(@tails[0]) { found } else { none }
+}
+
+// Changes to an order that's cheaper without breaks, unless the breaks would undo that gain.
+fn Route.rearrange(edit self, job: Job, take places: List<Int>, busy: Int) {
+  if @timetable is not none {
+    back = timing.soonest_back(job, places[1..places.size - 1]) else return
+    cost = Cost { back_at: back, busy }
+    if cost >= @cost() { return }
+  }
+
+  @places = places
+  @measure(job)
 }
 
 // Takes out the `length` stops that begin at index `from` of `order`. It leaves them in if the van
@@ -301,6 +334,7 @@ pub fn Route.take_out(edit self, job: Job, from: Int, length: Int) {
   claim @is_sound(job)
 
   if @heads[from].then(job, @tails[from + length + 1]) is none { return }
+  if @timetable is some(times) and not times.can_skip(job, from, from + length) { return }
 
   proof spans_join(job, @places[..from + 1], @places[from + length + 1..])
   @unplaced.extend(@places[from + 1..from + length + 1])
@@ -321,6 +355,7 @@ pub fn Route.try_any_slot(edit self, job: Job, edit rng: random.Rng) {
   at = rng.between(1, @places.size - 1)
   front = @heads[at - 1].then(job, stretch.visiting(job, stop)) else return
   if front.then(job, @tails[at]) is none { return }
+  if @timetable is some(times) and not times.has_room(job, at - 1, stop) { return }
 
   proof three_join(job, @places[..at], [stop], @places[at..])
   @places.insert(at, @unplaced.remove(which))

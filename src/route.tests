@@ -1,5 +1,5 @@
 import ./model
-import ./samples { along_a_road, scrambled, window }
+import ./samples { along_a_road, scrambled, window, with_breaks }
 
 type Count = Int where 0 <= it <= 12
 
@@ -82,5 +82,21 @@ test "a move or a reversal is the best of its kind" (seed: u32, count: Count) {
     })
 
     expect model.drive(job, turned.order()) == quickest(job, turns)
+  }
+}
+
+test "with breaks, a first route has no room for more, and no change makes it dearer" {
+  for seed in 0..400 {
+    job = with_breaks(u32(seed), scrambled(u32(seed), seed % 12))
+    var route = Route.new(job)
+    expect_sound(job, route)
+    expect not model.has_room(job, route.order())
+
+    for stop in 1..=job.stops.size {
+      was = route.cost()
+      route.improve_around(job, stop)
+      expect_sound(job, route)
+      expect route.cost() <= was
+    }
   }
 }

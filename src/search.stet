@@ -6,6 +6,7 @@ import ./round { is_fit_to_send }
 import ./route { Route, full_route_leaves_no_room, sound_route_has_good_order }
 
 const longest_cut = 10
+const most_random_slots = 4
 const cooling_steps_per_stop = 30
 
 // The fruitless steps, for each pair of stops, after which a search is stuck and then gives up.
@@ -15,6 +16,9 @@ const patience = 30
 // Work is counted and not timed, so that it's repeatable. A unit is about one slot tried for a
 // stop.
 const slice_effort = 400_000
+
+// A step takes about this many times as long if the job has breaks.
+const slowdown_with_breaks = 3
 
 pub type Search {
   current: Route,  // where the next step starts, which may be worse than the best so far
@@ -51,9 +55,10 @@ pub fn Search.run_slice(edit self, job: Job) -> List<List<Int>> {
   claim never panics except [Search.run_slice]  // That only counts its steps and effort.
   claim @is_for(job) and every order in result { is_fit_to_send(job, order) }
 
+  slowdown = if job.breaks.is_empty() { 1 } else { slowdown_with_breaks }
   var found = List<List<Int>>(), effort = 0
   while effort < slice_effort and not @is_exhausted(job) {
-    effort += (@current.order().size + 10) * (@current.unplaced.size + 40)
+    effort += slowdown * (@current.order().size + 10) * (@current.unplaced.size + 40)
     trial = @shaken(job)
 
     // These turn what's known of a route into what's promised of its order.
@@ -102,8 +107,13 @@ fn Search.shaken(edit self, job: Job) -> Route {
   }
 
   // A refill puts each stop in its cheapest slot, and some rounds can't be reached that way. Trying
-  // other slots mostly wastes the step, so it's the last resort.
-  if @is_stuck(job) { trial.try_any_slot(job, edit @rng) }
+  // other slots mostly wastes the step, so it's the last resort. A slot's cost leaves the breaks
+  // out, so with those it can take several stops that are out of their cheapest slots.
+  if @is_stuck(job) {
+    tries = if job.breaks.is_empty() { 1 } else { @rng.between(1, most_random_slots) }
+    for _ in 0..tries { trial.try_any_slot(job, edit @rng) }
+  }
+
   trial.refill(job, edit @rng)
   for stop in touched { trial.improve_around(job, stop) }
 

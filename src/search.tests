@@ -1,5 +1,5 @@
 import ./model
-import ./samples { along_a_road, rush_hour, scrambled, town, window }
+import ./samples { along_a_road, rush_hour, scrambled, town, window, with_breaks }
 
 // Returns the first order and each one that's found in this many slices.
 fn orders_found(job: Job, slices: Int) -> List<List<Int>> {
@@ -25,6 +25,11 @@ fn expect_good_orders(job: Job, orders: [List<Int>]) {
 test "each order is on time, beats the last, and has no room for more" (seed: u32, count: Count) {
   job = scrambled(seed, count)
   expect_good_orders(job, orders_found(job, 1))
+}
+
+test "so is each order for a driver with breaks" (seed: u32, count: Count) {
+  job = with_breaks(seed, scrambled(seed, count))
+  expect_good_orders(job, orders_found(job, 2))
 }
 
 test "so is each order for a van of a real size that can't serve every stop" {
@@ -60,6 +65,23 @@ test "so does every small town whose windows compete" {
   })
 
   expect missed == []
+}
+
+test "so does a small town with breaks, though they often change the best order" {
+  set_time_limit(120s)
+  (count, width) = (each(4, 5, 6), each(1000, 2500))
+  var reordered = 0
+  for seed in 0..100 {
+    plain = rush_hour(u32(seed), count, width)
+    job = with_breaks(u32(seed), plain, day: 2000)
+    best = model.optimum(job)
+    expect score(job, orders_found(job, 10).last() else []) == best
+
+    usual = orders_found(plain, 10).last() else []
+    reordered += Int(model.drive(job, usual) != best?.1)
+  }
+
+  expect reordered >= 10
 }
 
 // The quickest way round any two of these stops leaves no room for the third.

@@ -92,6 +92,33 @@ pub inline fn Head.reaches(self, job: Job, tail: Tail) -> Bool {
   false
 }
 
+pub fn Head.reaches_via(self, job: Job, stop: Int, tail: Tail) -> Bool {
+  @then(job, stop).reaches(job, tail)
+}
+
+// The driving and the delivery, if this stop goes between the head and the tail.
+pub inline fn Head.time_via(self, job: Job, stop: Int, tail: Tail) -> Int {
+  Int(job.travel[@place][stop]) + job.stop(stop).service + job.travel[stop][tail.place]
+}
+
+// A limit on `time_via` for any stop that fits. It ignores waiting, so a quicker one may not fit.
+pub inline fn Head.gap_to(self, job: Job, tail: Tail) -> Int {
+  var gap = too_early, free_by = too_early
+  for taken in reverse 0..@soonest.size {
+    var limit: Int = tail.latest[taken]
+    if job.breaks.get(taken) is some(pause) and Int(pause.opens) + pause.seconds <= free_by {
+      free_by = max(limit, free_by - pause.seconds)
+      if @soonest[taken] <= pause.closes { limit = free_by }
+    } else {
+      free_by = limit
+    }
+
+    gap = max(gap, limit - @soonest[taken])
+  }
+
+  gap
+}
+
 // The soonest that the van is back if it serves no more stops, or none if it's always late.
 pub fn Head.back_at(self, job: Job) -> Seconds? {
   home = Tail.at_depot(job, job.end)
@@ -102,6 +129,13 @@ pub fn Head.back_at(self, job: Job) -> Seconds? {
   }
 
   Seconds.of(soonest)
+}
+
+// The soonest that the van is back from these stops, or none if it's late wherever the breaks go.
+pub fn soonest_back(job: Job, order: [Int]) -> Seconds? {
+  var head = Head.at_depot(job)
+  for stop in order { head = head.then(job, stop) }
+  head.back_at(job)
 }
 
 // Item i is the head for order[..i].
