@@ -1,7 +1,13 @@
 // These tests ask the real main for breaks, on a simulated network and clock.
+import json
 import server/scenarios
-import ./client { accept, plan, send, small_job, small_round }
+import ./client {
+  accept, decoded, expect_whole_call, plan, replies_until_done, send, small_job, small_round,
+  text_until_done,
+}
+import ./job { Job }
 import ./main
+import ./samples
 
 with scenarios
 
@@ -15,6 +21,118 @@ fn pause(opens: Int, closes: Int, seconds: Int) -> Text {
 
 fn with_breaks(job: Str, breaks: [Text]) -> Text {
   job.trim_suffix("}") + `,"breaks":[` + breaks.join(",") + "]}"
+}
+
+fn stop(opens: Int, closes: Int, service: Int) -> Text {
+  "\{\"opens\":{opens},\"closes\":{closes},\"service\":{service}}"
+}
+
+// Unless `travel` says otherwise, each place is 10 seconds from the others.
+fn job_of(stops: [Text], travel: Str? = none, shift: Str = `"start":0`) -> Text {
+  places = stops.size + 1
+  even = json.encode(List.filled_by(places, a => List.filled_by(places, b => 10 * Int(a != b))))
+  `{` + shift + `,"stops":[` + stops.join(",") + `],"travel":` + (travel else even) + "}"
+}
+
+// Checks every update against the model, and the text of the `done`.
+fn expect_round(job: Str, round: Str, deadline_ms: Int = 500) {
+  text = text_until_done("ann", plan("a", job, deadline_ms), calls: 1)
+  _ = expect_whole_call(decoded(text), "a", json.decode<Job>(job))
+  expect text.ends_with(`"round":` + round + "}\n")
+}
+
+const unserved = `{"order":[],"times":[],"unplaced":[1],"seconds":0,"breaks":[]}`
+
+test "a break uses time that the van would have spent waiting" {
+  job = job_of([stop(0, 10, 5), stop(100, 110, 5)])
+  round = `{"order":[1,2],"times":[10,100],"unplaced":[],"seconds":115`
+  with_server(() => {
+    expect_round(with_breaks(job, [pause(20, 60, 30)]), round + `,"breaks":[{"at":1,"begins":20}]}`)
+    expect_round(with_breaks(job, []), round + "}")
+  })
+}
+
+test "two breaks are taken at one stop, and a third is left for the depot" {
+  job = job_of([stop(0, 10, 5), stop(100, 110, 5)])
+  with_server(
+    () => expect_round(
+      with_breaks(job, [pause(20, 20, 10), pause(20, 40, 15), pause(115, 200, 30)]),
+      `{"order":[1,2],"times":[10,100],"unplaced":[],"seconds":115,`
+        + `"breaks":[{"at":1,"begins":20},{"at":1,"begins":30}]}`,
+    )
+  )
+}
+
+test "a break is only left out if the van is back by its close, and counts toward the shift" {
+  rested = `{"order":[1],"times":[10],"unplaced":[],"seconds":60,"breaks":[{"at":1,"begins":20}]}`
+  (closes, shift, round) = each(
+    (25, `"start":0`, `{"order":[1],"times":[10],"unplaced":[],"seconds":25,"breaks":[]}`),
+    (24, `"start":0`, rested),
+    (24, `"start":0,"end":60`, rested),
+    (24, `"start":0,"end":59`, unserved),
+  )
+
+  job = with_breaks(job_of([stop(0, 10, 5)], shift: shift), [pause(20, closes, 30)])
+  with_server(() => expect_round(job, round, deadline_ms: 0))
+}
+
+test "a break is taken before the van leaves, and outranks a stop" {
+  with_server(() => {
+    expect_round(
+      with_breaks(job_of([stop(0, 40, 50)]), [pause(0, 20, 30)]),
+      `{"order":[1],"times":[40],"unplaced":[],"seconds":100,"breaks":[{"at":0,"begins":0}]}`,
+    )
+    expect_round(with_breaks(job_of([stop(0, 39, 50)]), [pause(0, 20, 30)]), unserved)
+  })
+}
+
+test "a break turns the order around" {
+  job = job_of([stop(0, 100, 5), stop(0, 30, 5)], "[[0,10,20],[20,0,10],[10,20,0]]")
+  with_server(() => {
+    expect_round(job, `{"order":[1,2],"times":[10,25],"unplaced":[],"seconds":40}`)
+    expect_round(
+      with_breaks(job, [pause(25, 25, 30)]),
+      `{"order":[2,1],"times":[20,75],"unplaced":[],"seconds":100,"breaks":[{"at":2,"begins":25}]}`,
+    )
+  })
+}
+
+test "a break goes where it gets the van back soonest, in every update" {
+  job = job_of([stop(0, 100, 5), stop(0, 100, 5)], "[[0,10,20],[40,0,10],[40,10,0]]")
+  with_server(
+    () => expect_round(
+      with_breaks(job, [pause(30, 60, 20)]),
+      `{"order":[1,2],"times":[10,25],"unplaced":[],"seconds":90,"breaks":[{"at":2,"begins":30}]}`,
+      deadline_ms: each(0, 500),
+    )
+  )
+}
+
+test "a break may close as the shift starts, and its times may be the largest that there are" {
+  last = (1 << 32) - 1
+  job = job_of([stop(0, last, 5)], shift: `"start":7`)
+  with_server(() => {
+    expect_round(
+      with_breaks(job, [pause(0, 7, 1), pause(last, last, last)]),
+      `{"order":[1],"times":[18],"unplaced":[],"seconds":26,"breaks":[{"at":0,"begins":7}]}`,
+    )
+    expect_round(with_breaks(job, [pause(0, 7, last), pause(7, last, last)]), unserved)
+    expect_round(with_breaks(job, [pause(7, 7, 1), pause(7, 7, 1)]), unserved)
+  })
+}
+
+test "twenty vans with breaks get better rounds, and the same job gets the same ones" {
+  jobs = List.filled_by(10, i => samples.with_breaks(u32(i), samples.town(u32(i), 8, 1500), 3000))
+  with_server(() => {
+    requests = List.filled_by(20, van => plan("{van}", json.encode(jobs[van % 10]), 3000))
+    replies = replies_until_done("ann", requests.join(""), calls: 20)
+    expect replies.size > 2 * 20
+    for van, job in jobs {
+      done = expect_whole_call(replies, "{van}", job)
+      twin = expect_whole_call(replies, "{van + 10}", job)
+      expect (done.number, done.round) == (twin.number, twin.round)
+    }
+  })
 }
 
 test "breaks that make no sense are refused, and another call carries on" {

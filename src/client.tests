@@ -49,6 +49,7 @@ pub fn expect_whole_call(replies: [Reply], id: Str, job: Job) -> Done {
       round = update.round
       expect ends.is_empty() and update.number == rounds.size + 1
       expect (round.order + round.unplaced).sorted() == List.filled_by(job.stops.size, i => i + 1)
+      model.expect_drivable(job, round)
       expect model.drive(job, round.order) == round.seconds
       expect not model.has_room(job, round.order)
       if rounds.last() is some(last) {

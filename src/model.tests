@@ -1,5 +1,6 @@
 // A slow, plain model of the rules, which shares no code with the server.
 import ./job { Break, Job }
+import ./round { Round }
 
 // Drives to the stops in this order, with every placing of the breaks. Returns the least time that
 // takes, or none if the van is always late.
@@ -30,6 +31,33 @@ fn drive_on(job: Job, order: [Int], here: Int, clock: Int, owed: [Break]) -> Int
   }
 
   best
+}
+
+// Follows a round as its driver would, and checks every time in it.
+pub fn expect_drivable(job: Job, round: Round) {
+  expect (round.breaks is none) == job.breaks.is_empty() and round.times.size == round.order.size
+  breaks = round.breaks else []
+  var clock = Int(job.start), here = 0, taken = 0
+  for i, next in round.order + [0] {
+    while taken < breaks.size and breaks[taken].at == here {
+      pause = job.breaks[taken]
+      if clock < pause.opens { clock = pause.opens }
+      expect breaks[taken].begins == clock and clock <= pause.closes
+      clock += pause.seconds
+      taken += 1
+    }
+
+    clock += job.travel[here][next]
+    here = next
+    if next == 0 { break }
+    stop = job.stops[next - 1]
+    if clock < stop.opens { clock = stop.opens }
+    expect round.times[i] == clock and clock <= stop.closes
+    clock += stop.service
+  }
+
+  expect clock == job.start + round.seconds and clock <= job.end
+  expect taken == breaks.size and job.breaks[taken..].all(pause => clock <= pause.closes)
 }
 
 // Returns whether a stop that isn't in `order` could be slotted in anywhere.

@@ -4,13 +4,18 @@ part proofs/round
 
 import json { Json }
 import ./job { Job, depot }
+import ./timing { Tail }
 
 pub type Round {
-  pub readonly order: List<Int>,     // the stops that are served
-  pub readonly times: List<Int>,     // when each of those deliveries begins
+  pub readonly order: List<Int>,  // the stops that are served
+  pub readonly times: List<Int>,  // when each of those deliveries begins
   pub readonly unplaced: List<Int>,  // the other stops
-  pub readonly seconds: Int,         // from the van's start until it's back at the depot
+  pub readonly seconds: Int,  // from the van's start until it's back at the depot
+  pub readonly breaks: List<TakenBreak>? = none,  // none if the job has no breaks
 }
+
+// One of the job's breaks, at a stop after its delivery, or at the depot before the van leaves.
+pub data TakenBreak { at: Int, begins: Int }
 
 pub Round is Json
 
@@ -98,38 +103,41 @@ pub proof fn sound_rounds_have_good_orders(job: Job, round: Round) {
   sound_round_is_driven(job, round, round.order.size)
 }
 
-// Returns the round that serves these stops in this order, or none if it would break a rule.
+// Returns the round that serves these stops in this order and is back soonest, or none if there's
+// none that keeps the rules.
 pub fn Round.of(job: Job, order: [Int]) -> Round? {
   claim never panics
   claim if result is some(round) { round.order == order and round.is_sound(job) }
   claim (result is not none) == is_good_order(job, order)
 
-  var is_served = List.filled(job.stops.size + 1, false), times = List<Int>()
-  var place = depot, now = Int(job.start)
+  unplaced = try left_out(job, order)
+  tails = timing.tails(job, order, try timing.soonest_back(job, order))
+  var van = Van { place: depot, free_at: job.start }
   for done, number in order {
-    invariant every n in 1..is_served.size { order[..done].count_of(n) == Int(is_served[n]) }
-    invariant place == if done == 0 { depot } else { order[done - 1] }
-    invariant now
-      == if done == 0 { Int(job.start) } else { times[done - 1] + job.stop(place).service }
-    invariant free_at(job, order[..done]) == now
-
-    prove if free_at(job, order[..done + 1]) is none { free_at(job, order) is none } by {
-      lateness_is_never_made_up(job, order, done + 1)
-    }
-
-    if not (1 <= number <= job.stops.size) or is_served[number] { return none }
-    stop = job.stop(number)
-    begins = max(now + job.travel[place][number], Int(stop.opens))
-    if begins > stop.closes { return none }
-
-    is_served[number] = true
-    times.push(begins)
-    place = number
-    now = begins + stop.service
+    van.take_due_breaks(job, tails[done])
+    van.deliver(job, number)
   }
 
-  back = now + job.travel[place][depot]
-  if back > job.end { return none }
+  van.take_due_breaks(job, tails[order.size])
+  Van { place, free_at: left, times, breaks } = take van
+  Round {
+    order,
+    times,
+    unplaced,
+    seconds: left + job.travel[place][depot] - job.start,
+    breaks: if job.breaks.is_empty() { none } else { breaks },
+  }
+}
+
+// Returns the stops that aren't in `order`, or none if it repeats a stop or has something else.
+fn left_out(job: Job, order: [Int]) -> List<Int>? {
+  var is_served = List.filled(job.stops.size + 1, false)
+  for done, number in order {
+    invariant every n in 1..is_served.size { order[..done].count_of(n) == Int(is_served[n]) }
+
+    if not (1 <= number <= job.stops.size) or is_served[number] { return none }
+    is_served[number] = true
+  }
 
   var unplaced = List<Int>()
   for number in 1..is_served.size {
@@ -140,5 +148,26 @@ pub fn Round.of(job: Job, order: [Int]) -> Round? {
     if not is_served[number] { unplaced.push(number) }
   }
 
-  Round { order, times, unplaced, seconds: back - job.start }
+  unplaced
+}
+
+// A van that's partway through its round, and what it has done so far.
+type Van { place: Int, free_at: Int, times: List<Int> = [], breaks: List<TakenBreak> = [] }
+
+// Takes each break that the rest of the round has no time for.
+fn Van.take_due_breaks(edit self, job: Job, rest: Tail) {
+  while @free_at > rest.leave_by(job, @place, @breaks.size) {
+    pause = job.breaks[@breaks.size]
+    begins = max(@free_at, Int(pause.opens))
+    @breaks.push(TakenBreak { at: @place, begins })
+    @free_at = begins + pause.seconds
+  }
+}
+
+fn Van.deliver(edit self, job: Job, number: Int) {
+  stop = job.stop(number)
+  begins = max(@free_at + job.travel[@place][number], Int(stop.opens))
+  @times.push(begins)
+  @place = number
+  @free_at = begins + stop.service
 }

@@ -82,6 +82,11 @@ pub inline fn Tail.after(self, job: Job, number: Int) -> Tail {
   Tail { place: number, latest }
 }
 
+// When a van that has taken this many breaks has to leave `place`, to drive straight to this tail.
+pub fn Tail.leave_by(self, job: Job, place: Int, taken: Int) -> Int {
+  @latest[taken] - job.travel[place][@place]
+}
+
 // Whether some placing of the breaks lets the van drive this head and then that tail.
 pub inline fn Head.reaches(self, job: Job, tail: Tail) -> Bool {
   drive = job.travel[@place][tail.place]
