@@ -97,8 +97,20 @@ pub inline fn Head.reaches(self, job: Job, tail: Tail) -> Bool {
   false
 }
 
-pub fn Head.reaches_via(self, job: Job, stop: Int, tail: Tail) -> Bool {
-  @then(job, stop).reaches(job, tail)
+// The same with one stop between them. It's `then` and `reaches` in one pass, which is quicker.
+pub inline fn Head.reaches_via(self, job: Job, number: Int, tail: Tail) -> Bool {
+  stop = job.stop(number)
+  (there, onward) = (job.travel[@place][number], job.travel[number][tail.place])
+  var free: Time = too_late
+  for taken in 0..@soonest.size {
+    free = min(free, over_at(@soonest[taken] + there, stop.opens, stop.closes, stop.service))
+    if free == too_late { continue }
+    if free + onward <= tail.latest[taken] { return true }
+    pause = job.breaks.get(taken) else break
+    free = over_at(free, pause.opens, pause.closes, pause.seconds)
+  }
+
+  false
 }
 
 // The driving and the delivery, if this stop goes between the head and the tail.

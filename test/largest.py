@@ -34,6 +34,24 @@ def town(seed, count, width):
     }
 
 
+def working_day(seed, width, side):
+    """The largest van from 8:00 to 18:00, with a morning, a lunch and an afternoon break."""
+    rng = random.Random(seed)
+    places = [(rng.uniform(0, side), rng.uniform(0, side)) for _ in range(MAX_STOPS + 1)]
+    opens = [rng.randint(28_800, 64_800 - width) for _ in range(MAX_STOPS)]
+    return {
+        "start": 28_800,
+        "end": 64_800,
+        "stops": [{"opens": at, "closes": at + width, "service": 30} for at in opens],
+        "travel": [[round(math.dist(a, b)) for b in places] for a in places],
+        "breaks": [
+            {"opens": 34_200, "closes": 37_800, "seconds": 900},
+            {"opens": 41_400, "closes": 48_600, "seconds": 2700},
+            {"opens": 54_000, "closes": 57_600, "seconds": 900},
+        ],
+    }
+
+
 def one_way_street(count):
     """Each stop is only in reach from the one numbered after it, so a first round takes longest."""
     places = range(count + 1)
@@ -89,13 +107,26 @@ def check_prompt(delays):
 
 def check_round(job, found):
     assert sorted(found["order"] + found["unplaced"]) == list(range(1, len(job["stops"]) + 1))
+    assert ("breaks" in found) == bool(job.get("breaks"))
+    owed, taken = list(job.get("breaks", [])), list(found.get("breaks", []))
+
+    def leaves(here, now):
+        while taken and taken[0]["at"] == here:
+            pause = owed.pop(0)
+            now = max(now, pause["opens"])
+            assert now == taken.pop(0)["begins"] <= pause["closes"]
+            now += pause["seconds"]
+        return now
+
     now, here = job["start"], 0
     for number, promised in zip(found["order"], found["times"], strict=True):
         stop = job["stops"][number - 1]
-        now = max(now + job["travel"][here][number], stop["opens"])
+        now = max(leaves(here, now) + job["travel"][here][number], stop["opens"])
         assert now == promised <= stop["closes"]
         now, here = now + stop.get("service", 0), number
-    assert now + job["travel"][here][0] == job["start"] + found["seconds"] <= job.get("end", LAST_SECOND)
+    back = leaves(here, now) + job["travel"][here][0]
+    assert back == job["start"] + found["seconds"] <= job.get("end", LAST_SECOND)
+    assert not taken and all(back <= pause["closes"] for pause in owed)
 
 
 def check_no_room(job, found):
@@ -113,14 +144,44 @@ def check_no_room(job, found):
             latest = min(stops[before]["closes"], latest - travel[before][after] - stops[before]["service"])
 
 
-def check_call(replies, call, job, reason):
+def with_rests(job, free):
+    """Takes and returns the soonest that the driver is free, by the number of breaks taken."""
+    for taken, pause in enumerate(job["breaks"]):
+        if free.get(taken, math.inf) <= pause["closes"]:
+            over = max(free[taken], pause["opens"]) + pause["seconds"]
+            free[taken + 1] = min(over, free.get(taken + 1, over))
+    return free
+
+
+def after_visit(job, free, here, number):
+    stop, drive = job["stops"][number - 1], job["travel"][here][number]
+    begins = {taken: max(at + drive, stop["opens"]) for taken, at in free.items()}
+    return with_rests(job, {n: at + stop["service"] for n, at in begins.items() if at <= stop["closes"]})
+
+
+def soonest_back(job, free, here, order):
+    for number in order:
+        free, here = after_visit(job, free, here, number), number
+        if not free:
+            return None
+    limits = [pause["closes"] for pause in job["breaks"]] + [job["end"]]
+    backs = {taken: at + job["travel"][here][0] for taken, at in free.items()}
+    return min((back for taken, back in backs.items() if back <= min(limits[taken:])), default=None)
+
+
+def check_best_placing(job, found):
+    free = with_rests(job, {0: job["start"]})
+    assert soonest_back(job, free, 0, found["order"]) == job["start"] + found["seconds"]
+
+
+def check_call(replies, call, job, reason, check_sample=check_no_room):
     """Checks all that one call was sent, and returns how many updates it had."""
     *updates, done = [reply for reply in replies if reply["call"] == call]
     for number, update in enumerate(updates, 1):
         assert (update["type"], update["number"]) == ("update", number)
         check_round(job, update["round"])
     for update in updates[::20] + updates[-1:]:
-        check_no_room(job, update["round"])
+        check_sample(job, update["round"])
     scores = [(len(u["round"]["unplaced"]), u["round"]["seconds"]) for u in updates]
     assert all(later < earlier for earlier, later in zip(scores, scores[1:]))
     assert done == {**updates[-1], "type": "done", "reason": reason}
@@ -144,6 +205,13 @@ def twenty_vans_sent_before_any_reply_is_read():
     assert began + 2 <= time.monotonic() <= sent + 2 + WORST_DELAY
     for van in range(20):
         assert check_call(replies, str(van), LARGEST[van % 4], "deadline") > 1
+
+
+def the_largest_van_with_three_breaks():
+    job = working_day(1, 7200, 250)
+    client = Client()
+    client.send(plan("a", job, 300))
+    assert check_call(client.until_done(), "a", job, "deadline", check_best_placing) > 1
 
 
 def accepting_in_the_middle_of_a_search():
@@ -432,6 +500,7 @@ def running_server(**settings):
 def main():
     with running_server(STET_MEMORY="4G") as server:
         twenty_vans_sent_before_any_reply_is_read()
+        the_largest_van_with_three_breaks()
         accepting_in_the_middle_of_a_search()
         deadlines_and_accepts_are_prompt_while_twenty_vans_search()
         other_deadlines_during_a_slice_change_no_round()
