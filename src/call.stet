@@ -2,8 +2,9 @@
 import ./job { Job }
 import ./protocol { CallId, Done, Ending, Reply, Update }
 import ./round {
-  Round, back_at, is_fit_to_send, is_good_order, leaves_no_room, sound_rounds_have_good_orders,
+  Round, is_fit_to_send, is_good_order, leaves_no_room, sound_rounds_have_good_orders,
 }
+import ./timing { back_at }
 
 pub type Call {
   pub readonly id: CallId,
@@ -13,6 +14,7 @@ pub type Call {
   pub readonly number: Int = 1,  // which update `best` is
 }
   claim @best.is_sound(@job.value)
+  claim @best.is_quickest(@job.value)
   claim leaves_no_room(@job.value, @best.order)
 
 pub fn Call.new(id: CallId, take job: Job, deadline: MonotonicTime, order: [Int]) -> Call {
@@ -27,7 +29,7 @@ pub fn Call.new(id: CallId, take job: Job, deadline: MonotonicTime, order: [Int]
 fn checked(job: Job, order: [Int]) -> Round {
   proved require is_good_order(job, order)
   claim never panics
-  claim result.order == order and result.is_sound(job)
+  claim result.order == order and result.is_sound(job) and result.is_quickest(job)
 
   Round.of(job, order) else panic("the search only proposes orders that keep the rules")
 }
@@ -66,7 +68,7 @@ pub fn Call.offer(edit self, order: [Int]) -> Update? {
   round = checked(@job.value, order)
   proof sound_rounds_have_good_orders(@job.value, round)
   prove every offered: Round {
-    if offered.order == order and offered.is_sound(@job.value) { offered.seconds == round.seconds }
+    if offered.order == order and offered.is_sound(@job.value) { offered.seconds >= round.seconds }
   } by {
     sound_rounds_have_good_orders(@job.value, offered)
   }
@@ -105,6 +107,7 @@ pub spec fn Call.follows(self, was: Call, replies: [Reply]) -> Bool {
         and update.call == was.id
         and update.number == was.number + i + 1
         and update.round.is_sound(was.job.value)
+        and update.round.is_quickest(was.job.value)
         and leaves_no_room(was.job.value, update.round.order)
         and update.round.beats(was.best_after(replies, i))
     }

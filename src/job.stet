@@ -40,3 +40,13 @@ pub data Job is Json {
     "a break can't open before the previous one closes"
 
 pub fn Job.stop(self, number: Int) -> Stop { @stops[number - 1] }
+
+pub spec fn Job.has_stop(self, number: Int) -> Bool { 1 <= number <= @stops.size }
+
+pub spec fn Job.has_place(self, place: Int) -> Bool { 0 <= place <= @stops.size }
+
+pub spec fn Job.travel_time(self, from: Int, to: Int) -> Int {
+  claim result >= 0
+
+  if @has_place(from) and @has_place(to) { @travel[from][to] } else { 0 }
+}

@@ -4,7 +4,7 @@ part proofs/round
 
 import json { Json }
 import ./job { Job, depot }
-import ./timing { Tail }
+import ./timing { Tail, back_at, free_at, last_place, van_starts_in_time }
 
 pub type Round {
   pub readonly order: List<Int>,  // the stops that are served
@@ -26,54 +26,56 @@ pub spec fn Round.lists_each_stop_once(self, job: Job) -> Bool {
     and every stop in 1..=job.stops.size { @order.count_of(stop) + @unplaced.count_of(stop) == 1 }
 }
 
-// When a van that has made the first `count` of these deliveries can get to `place`.
-spec fn arrival(job: Job, order: [Int], times: [Int], count: Int, place: Int) -> Int {
-  if count == 0 { return job.start + job.travel[depot][place] }
-  last = order[count - 1]
-  times[count - 1] + job.stops[last - 1].service + job.travel[last][place]
+pub spec fn Round.breaks_taken(self) -> [TakenBreak] { @breaks else [] }
+
+// When a driver is free who has made these deliveries at these times, and taken the job's first
+// breaks as listed. It's none unless each began in its window, and as soon as it could.
+spec fn free_after(job: Job, order: [Int], times: [Int], breaks: [TakenBreak]) -> Int? {
+  decreases order.size + breaks.size
+  claim if result is not none { times.size == order.size and breaks.size <= job.breaks.size }
+
+  if breaks.last() is some(taken) and taken.at == last_place(order) {
+    pause = try job.breaks.get(breaks.size - 1)
+    free = try free_after(job, order, times, breaks[..breaks.size - 1])
+    if taken.begins != max(free, Int(pause.opens)) or taken.begins > pause.closes { return none }
+    return taken.begins + pause.seconds
+  }
+
+  if order.is_empty() and times.is_empty() and breaks.is_empty() { return job.start }
+  number = try order.last()
+  begins = try times.last()
+  stop = try job.stops.get(number - 1)
+  earlier = order[..order.size - 1]
+  left = try free_after(job, earlier, times[..times.size - 1], breaks)
+  arrives = left + job.travel_time(last_place(earlier), number)
+  if begins != max(arrives, Int(stop.opens)) or begins > stop.closes { return none }
+  begins + stop.service
 }
 
-// The van only waits for a window to open, misses none, and is back before its shift ends.
+// The van can keep to it and is back before its shift ends, and before the close of any break
+// that's left out.
 pub spec fn Round.is_on_time(self, job: Job) -> Bool {
-  @times.size == @order.size
-    and (every i, stop in @order {
-      @times[i] == max(arrival(job, @order, @times, i, stop), job.stops[stop - 1].opens)
-        and @times[i] <= job.stops[stop - 1].closes
-    })
-    and job.start + @seconds == arrival(job, @order, @times, @order.size, depot)
-    and job.start + @seconds <= job.end
+  back = job.start + @seconds
+  free_after(job, @order, @times, @breaks_taken()) is some(left)
+    and back == left + job.travel_time(last_place(@order), depot)
+    and back <= job.end
+    and (every i in @breaks_taken().size..job.breaks.size { back <= job.breaks[i].closes })
+    and (@breaks is none) == job.breaks.is_empty()
 }
 
 pub spec fn Round.is_sound(self, job: Job) -> Bool {
   @lists_each_stop_once(job) and @is_on_time(job)
 }
 
+// No other placing of the breaks gets the van back sooner, as `sound_rounds_have_good_orders`
+// shows.
+pub spec fn Round.is_quickest(self, job: Job) -> Bool {
+  back_at(job, @order) == job.start + @seconds
+}
+
 // It serves more stops, or the same number in less time.
 pub spec fn Round.beats(self, other: Round) -> Bool {
   @order.size > other.order.size or (@order.size == other.order.size and @seconds < other.seconds)
-}
-
-// When a van that makes these deliveries can leave the last of them, or none if it misses a window.
-pub spec fn free_at(job: Job, order: [Int]) -> Int? {
-  claim if result is not none {
-    every stop in order { 1 <= stop <= job.stops.size }
-  }
-
-  number = order.last() else return job.start
-  if not (1 <= number <= job.stops.size) { return none }
-  earlier = order[..order.size - 1]
-  left = try free_at(job, earlier)
-  stop = job.stops[number - 1]
-  begins = max(left + job.travel[earlier.last() else depot][number], Int(stop.opens))
-  if begins <= stop.closes { begins + stop.service } else { none }
-}
-
-// When the van is back from these deliveries, or none if it misses a window or the end of its
-// shift.
-pub spec fn back_at(job: Job, order: [Int]) -> Int? {
-  left = try free_at(job, order)
-  back = left + job.travel[order.last() else depot][depot]
-  if back <= job.end { back } else { none }
 }
 
 // The order repeats no stop, and the van can keep to it.
@@ -95,12 +97,13 @@ pub spec fn is_fit_to_send(job: Job, order: [Int]) -> Bool {
   is_good_order(job, order) and leaves_no_room(job, order)
 }
 
-// So `Round.of` turns away no order that any sound round has.
+// So `Round.of` turns away no order that any sound round has, and no such round is back sooner.
 pub proof fn sound_rounds_have_good_orders(job: Job, round: Round) {
   require round.is_sound(job)
-  claim is_good_order(job, round.order) and back_at(job, round.order) == job.start + round.seconds
+  claim is_good_order(job, round.order)
+  claim back_at(job, round.order) is some(back) and back <= job.start + round.seconds
 
-  sound_round_is_driven(job, round, round.order.size)
+  no_driver_is_free_sooner(job, round.order, round.times, round.breaks_taken())
 }
 
 // Returns the round that serves these stops in this order and is back soonest, or none if there's
@@ -109,17 +112,28 @@ pub fn Round.of(job: Job, order: [Int]) -> Round? {
   claim never panics
   claim if result is some(round) { round.order == order and round.is_sound(job) }
   claim (result is not none) == is_good_order(job, order)
+  claim if result is some(round) { round.is_quickest(job) } by {
+    if result is some(round) { sound_rounds_have_good_orders(job, round) }
+  }
 
   unplaced = try left_out(job, order)
-  tails = timing.tails(job, order, try timing.soonest_back(job, order))
+  back = try timing.soonest_back(job, order)
+  tails = timing.tails(job, order, back)
+  proof van_starts_in_time(job, order, back, tails)
+
   var van = Van { place: depot, free_at: job.start }
   for done, number in order {
+    invariant van.order == order[..done]
+      and van.keeps_the_rules(job)
+      and van.can_finish(job, tails[done])
+
+    proof good_order_repeats_no_stop(job, order, done)
     van.take_due_breaks(job, tails[done])
     van.deliver(job, number)
   }
 
   van.take_due_breaks(job, tails[order.size])
-  Van { place, free_at: left, times, breaks } = take van
+  Van { place, free_at: left, times, breaks, .. } = take van
   Round {
     order,
     times,
@@ -131,6 +145,15 @@ pub fn Round.of(job: Job, order: [Int]) -> Round? {
 
 // Returns the stops that aren't in `order`, or none if it repeats a stop or has something else.
 fn left_out(job: Job, order: [Int]) -> List<Int>? {
+  claim never panics
+  claim (result is not none)
+    == ((every stop in order { job.has_stop(stop) })
+      and every stop in 1..=job.stops.size { order.count_of(stop) <= 1 })
+  claim if result is some(others) {
+    (every stop in others { job.has_stop(stop) })
+      and every stop in 1..=job.stops.size { order.count_of(stop) + others.count_of(stop) == 1 }
+  }
+
   var is_served = List.filled(job.stops.size + 1, false)
   for done, number in order {
     invariant every n in 1..is_served.size { order[..done].count_of(n) == Int(is_served[n]) }
@@ -152,11 +175,35 @@ fn left_out(job: Job, order: [Int]) -> List<Int>? {
 }
 
 // A van that's partway through its round, and what it has done so far.
-type Van { place: Int, free_at: Int, times: List<Int> = [], breaks: List<TakenBreak> = [] }
+type Van {
+  place: Int,
+  free_at: Int,
+  order: List<Int> = [],
+  times: List<Int> = [],
+  breaks: List<TakenBreak> = [],
+}
+
+spec fn Van.keeps_the_rules(self, job: Job) -> Bool {
+  @place == last_place(@order)
+    and job.has_place(@place)
+    and @free_at >= 0
+    and free_after(job, @order, @times, @breaks) == @free_at
+    and every taken in @breaks { taken.at == depot or @order.has(taken.at) }
+}
+
+spec fn Van.can_finish(self, job: Job, rest: Tail) -> Bool {
+  @free_at <= rest.free_by(job, @place, @breaks.size)
+}
 
 // Takes each break that the rest of the round has no time for.
 fn Van.take_due_breaks(edit self, job: Job, rest: Tail) {
+  proved require rest.is_in(job), @keeps_the_rules(job), @can_finish(job, rest)
+  claim never panics
+  claim @keeps_the_rules(job) and @free_at <= rest.leave_by(job, @place, @breaks.size)
+
   while @free_at > rest.leave_by(job, @place, @breaks.size) {
+    invariant @keeps_the_rules(job) and @can_finish(job, rest)
+
     pause = job.breaks[@breaks.size]
     begins = max(@free_at, Int(pause.opens))
     @breaks.push(TakenBreak { at: @place, begins })
@@ -167,6 +214,7 @@ fn Van.take_due_breaks(edit self, job: Job, rest: Tail) {
 fn Van.deliver(edit self, job: Job, number: Int) {
   stop = job.stop(number)
   begins = max(@free_at + job.travel[@place][number], Int(stop.opens))
+  @order.push(number)
   @times.push(begins)
   @place = number
   @free_at = begins + stop.service

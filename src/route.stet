@@ -4,10 +4,10 @@ part proofs/route
 
 import random
 import ./job { Job, depot }
-import ./round { back_at, is_good_order, leaves_no_room }
+import ./round { is_good_order, leaves_no_room }
 import ./stretch { Stretch, can_visit, join, span, span_agrees_with_driving, spans_join }
-import ./timetable { Timetable }
-import ./timing
+import ./timetable { Timetable, can_skip_is_exact, has_room_is_exact }
+import ./timing { back_at }
 
 const longest_move = 3  // Up to this many stops in a row are moved together.
 
@@ -28,8 +28,10 @@ data Choice { at: Int, cost: Cost }
 
 // The van can keep to it, and each stop is either in it or unplaced, just once.
 pub spec fn Route.is_sound(self, job: Job) -> Bool {
-  @is_on_time(job) and lists_each_stop_once(job, @places, @unplaced)
+  @is_on_time(job) and @keeps_breaks(job) and lists_each_stop_once(job, @places, @unplaced)
 }
+
+pub spec fn Route.has_cost(self) -> Bool { @tails.size > 0 }
 
 pub spec fn Route.is_full(self, job: Job) -> Bool {
   every stop in @unplaced { fits_nowhere(job, @places, stop) }
@@ -62,9 +64,10 @@ fn cost_of(whole: Stretch) -> Cost { Cost { back_at: whole.earliest_end, busy: w
 
 // Works out `heads`, `tails` and `timetable` again after `places` has changed.
 fn Route.measure(edit self, job: Job) {
-  proved require is_tour(job, @places)
+  proved require is_tour(job, @places), has_time_for_breaks(job, @places)
   claim never panics
-  claim @is_on_time(job) and @places == old @places and @unplaced == old @unplaced
+  claim @is_on_time(job) and @keeps_breaks(job)
+  claim @places == old @places and @unplaced == old @unplaced
 
   last = @places.size - 1
   @heads = List.filled(last + 1, stretch.at_depot(job))
@@ -87,8 +90,10 @@ fn Route.measure(edit self, job: Job) {
   proof run_grows(job, @places, 0, last + 1)
   @tails[0] = joined(job, @heads[0], @tails[1])
   @heads[last] = @tails[0]
-  if not job.breaks.is_empty() {
-    @timetable = Timetable.of(job, @order()) else panic("every change leaves room for the breaks")
+  @timetable = if job.breaks.is_empty() {
+    none
+  } else {
+    Timetable.of(job, @order()) else panic("every change leaves room for the breaks")
   }
 }
 
@@ -118,32 +123,44 @@ inline fn cheaper(
 // make each step several times slower, and a large job's rounds worse. The search judges the whole
 // route with its breaks afterward.
 fn Route.cheapest_slot(self, job: Job, stop: Int) -> Choice? {
+  proved require @is_on_time(job), @keeps_breaks(job), 1 <= stop <= job.stops.size
+  claim never panics
+  claim if result is some(slot) {
+    1 <= slot.at < @places.size and can_drive(job, inserted(@places, slot.at, stop))
+  }
+
+  claim if result is some(slot) { slot.cost.busy >= 0 }
+  claim if result is none { fits_nowhere(job, @places, stop) }
+
   // Each call gets its own copy of the loop, so that a job with no breaks pays nothing for them.
-  if @timetable is some(times) {
-    @cheapest_slot_where(job, stop, at => times.has_room(job, at - 1, stop))
+  if job.breaks.is_empty() {
+    @scan_slots(job, stop, has_breaks: false)
   } else {
-    @cheapest_slot_where(job, stop, _ => true)
+    @scan_slots(job, stop, has_breaks: true)
   }
 }
 
-fn Route.cheapest_slot_where(self, job: Job, stop: Int, is_allowed: fn(Int) -> Bool) -> Choice? {
+inline fn Route.scan_slots(self, job: Job, stop: Int, has_breaks: Bool) -> Choice? {
   proved require @is_on_time(job), 1 <= stop <= job.stops.size
+  proved require @keeps_breaks(job), has_breaks or job.breaks.is_empty()
   claim never panics
   claim if result is some(slot) {
-    1 <= slot.at < @places.size and can_visit(job, inserted(@places, slot.at, stop))
+    1 <= slot.at < @places.size and can_drive(job, inserted(@places, slot.at, stop))
   }
 
+  claim if result is some(slot) { slot.cost.busy >= 0 }
   claim if result is none { fits_nowhere(job, @places, stop) }
 
   visit = stretch.visiting(job, stop)
   var best: Choice? = none
   for at in 1..@places.size {
     invariant if best is some(slot) {
-      1 <= slot.at < at and can_visit(job, inserted(@places, slot.at, stop))
+      1 <= slot.at < at and can_drive(job, inserted(@places, slot.at, stop))
     }
 
+    invariant if best is some(slot) { slot.cost.busy >= 0 }
     invariant if best is none {
-      every tried in 1..at { not can_visit(job, inserted(@places, tried, stop)) }
+      every tried in 1..at { not can_drive(job, inserted(@places, tried, stop)) }
     }
 
     proof three_join(job, @places[..at], [stop], @places[at..])
@@ -158,11 +175,23 @@ fn Route.cheapest_slot_where(self, job: Job, stop: Int, is_allowed: fn(Int) -> B
       break
     }
 
-    if @tails[at].latest_start < visit.earliest_end or not is_allowed(at) { continue }
+    if @tails[at].latest_start < visit.earliest_end { continue }
+    if has_breaks and not @keeps_breaks_with(job, at, stop) { continue }
     best = cheaper(job, best, at, @heads[at - 1], visit, @tails[at])
   }
 
   best
+}
+
+// Whether the driver could still have the breaks, if this stop went in at `at`.
+inline fn Route.keeps_breaks_with(self, job: Job, at: Int, stop: Int) -> Bool {
+  proved require @keeps_breaks(job), 1 <= at < @places.size, job.has_stop(stop)
+  claim never panics
+  claim result == has_time_for_breaks(job, inserted(@places, at, stop))
+
+  times = @timetable else return true
+  proof timetable_judges_slot(job, times, @places, at, stop)
+  times.has_room(job, at - 1, stop)
 }
 
 // Slots in unplaced stops, in their order, until none fits. A detour can be quicker than the direct
@@ -177,7 +206,8 @@ pub fn Route.fill(edit self, job: Job) {
 
     waiting = replace(edit @unplaced, [])
     for done, stop in waiting {
-      invariant @is_on_time(job) and lists_each_stop_once(job, @places, @unplaced + waiting[done..])
+      invariant @is_on_time(job) and @keeps_breaks(job)
+      invariant lists_each_stop_once(job, @places, @unplaced + waiting[done..])
       invariant if @unplaced.size == done { @is_full(job) }
 
       if @cheapest_slot(job, stop) is some(slot) {
@@ -316,6 +346,10 @@ fn Route.gain(self, choice: Choice?) -> Choice? {
 
 // Changes to an order that's cheaper without breaks, unless the breaks would undo that gain.
 fn Route.rearrange(edit self, job: Job, take places: List<Int>, busy: Int) {
+  proved require @is_sound(job), is_tour(job, places), lists_each_stop_once(job, places, @unplaced)
+  claim never panics
+  claim @is_sound(job)
+
   if @timetable is not none {
     back = timing.soonest_back(job, places[1..places.size - 1]) else return
     cost = Cost { back_at: back, busy }
@@ -334,7 +368,10 @@ pub fn Route.take_out(edit self, job: Job, from: Int, length: Int) {
   claim @is_sound(job)
 
   if @heads[from].then(job, @tails[from + length + 1]) is none { return }
-  if @timetable is some(times) and not times.can_skip(job, from, from + length) { return }
+  if @timetable is some(times) {
+    proof timetable_judges_cut(job, times, @places, from, from + length)
+    if not times.can_skip(job, from, from + length) { return }
+  }
 
   proof spans_join(job, @places[..from + 1], @places[from + length + 1..])
   @unplaced.extend(@places[from + 1..from + length + 1])
@@ -352,10 +389,11 @@ pub fn Route.try_any_slot(edit self, job: Job, edit rng: random.Rng) {
 
   which = rng.below(@unplaced.size)
   stop = @unplaced[which]
+  prove job.has_stop(stop)
   at = rng.between(1, @places.size - 1)
   front = @heads[at - 1].then(job, stretch.visiting(job, stop)) else return
   if front.then(job, @tails[at]) is none { return }
-  if @timetable is some(times) and not times.has_room(job, at - 1, stop) { return }
+  if not @keeps_breaks_with(job, at, stop) { return }
 
   proof three_join(job, @places[..at], [stop], @places[at..])
   @places.insert(at, @unplaced.remove(which))
@@ -370,6 +408,7 @@ pub fn Route.refill(edit self, job: Job, edit rng: random.Rng) {
   claim @is_sound(job)
 
   rng.shuffle(edit @unplaced)
+  prove @tails.size > 0 and @tails[0].busy >= 0
   if rng.chance(0.5) {
     var ranked = List<(F64, Int)>()
     for done, stop in @unplaced {

@@ -3,7 +3,9 @@
 import random
 import ./job { Job, depot }
 import ./round { is_fit_to_send }
-import ./route { Route, full_route_leaves_no_room, sound_route_has_good_order }
+import ./route {
+  Route, full_route_leaves_no_room, sound_route_has_bounded_cost, sound_route_has_good_order,
+}
 
 const longest_cut = 10
 const most_random_slots = 4
@@ -32,6 +34,9 @@ pub type Search {
 data Rank is Ordered { unplaced: Int, back_at: Int }
 
 fn rank(route: Route) -> Rank {
+  proved require route.has_cost()
+  claim never panics
+
   Rank { unplaced: route.unplaced.size, back_at: route.cost().back_at }
 }
 
@@ -43,6 +48,7 @@ pub fn Search.new(job: Job) -> Search {
   claim result.is_for(job) and is_fit_to_send(job, result.order())
 
   first = Route.new(job)
+  proof sound_route_has_good_order(job, first)
   proof full_route_leaves_no_room(job, first)
   Search { current: first, best: rank(first), rng: random.new(0) }
 }
@@ -124,10 +130,16 @@ fn Search.shaken(edit self, job: Job) -> Route {
 // Simulated annealing: a trial may be worse by up to the time that an average stop takes. That
 // allowance shrinks to nothing and then starts again, since the call may be accepted at any moment.
 fn Search.moves_on_to(edit self, job: Job, trial: Route) -> Bool {
+  proved require @is_for(job), trial.is_sound(job), job.stops.size > 0
+  claim never panics
+  claim identical(@current, old @current)
+
   if trial.unplaced.size != @current.unplaced.size {
     return trial.unplaced.size < @current.unplaced.size
   }
 
+  proof sound_route_has_bounded_cost(job, @current)
+  proof sound_route_has_bounded_cost(job, trial)
   (was, now) = (@current.cost(), trial.cost())
   loss = now.back_at - was.back_at + now.busy - was.busy
   cycle = cooling_steps_per_stop * job.stops.size

@@ -3,7 +3,7 @@
 part proofs/stretch
 
 import ./job { Job, depot }
-import ./round { back_at, free_at }
+import ./timing { back_at, free_at, too_late }
 
 // A van that gets to `first` at time t keeps every window if t <= `latest_start`. It can then leave
 // `last` at max(t + `busy`, `earliest_end`).

@@ -1,24 +1,22 @@
-// Lemmas that tie `free_at` to the times in a round.
+// Lemmas about the times in a round.
 part of round
 
-proof fn lateness_is_never_made_up(job: Job, order: [Int], count: Int) {
-  require 0 <= count <= order.size, free_at(job, order[..count]) is none
-  claim free_at(job, order) is none
+proof fn no_driver_is_free_sooner(job: Job, order: [Int], times: [Int], breaks: [TakenBreak]) {
+  require free_after(job, order, times, breaks) is not none
+  decreases order.size + breaks.size
+  claim free_after(job, order, times, breaks) is some(free)
+    and free_at(job, order, breaks.size) <= free
 
-  if count < order.size {
-    lateness_is_never_made_up(job, order[..order.size - 1], count)
+  if breaks.last() is some(taken) and taken.at == last_place(order) {
+    no_driver_is_free_sooner(job, order, times, breaks[..breaks.size - 1])
+  } else if order.size > 0 {
+    no_driver_is_free_sooner(job, order[..order.size - 1], times[..times.size - 1], breaks)
   }
 }
 
-proof fn sound_round_is_driven(job: Job, round: Round, count: Int) {
-  require round.is_sound(job), 0 <= count <= round.order.size
-  claim free_at(job, round.order[..count]) is some(left)
-    and left
-      == if count == 0 {
-        Int(job.start)
-      } else {
-        round.times[count - 1] + job.stops[round.order[count - 1] - 1].service
-      }
+proof fn good_order_repeats_no_stop(job: Job, order: [Int], at: Int) {
+  require is_good_order(job, order), 0 <= at < order.size
+  claim not order[..at].has(order[at])
 
-  if count > 0 { sound_round_is_driven(job, round, count - 1) }
+  prove order[..at + 1].count_of(order[at]) <= order.count_of(order[at]) <= 1
 }

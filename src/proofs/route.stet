@@ -19,6 +19,44 @@ spec fn Route.is_on_time(self, job: Job) -> Bool {
     and every i, tail in @tails { tail.covers(job, @places[i..]) }
 }
 
+spec fn inner(places: [Int]) -> [Int] {
+  if places.size < 2 { [] } else { places[1..places.size - 1] }
+}
+
+// It has a timetable just if the job has breaks, and that's up to date.
+spec fn Route.keeps_breaks(self, job: Job) -> Bool {
+  times = @timetable else return job.breaks.is_empty()
+  not job.breaks.is_empty() and times.is_for(job, inner(@places))
+}
+
+spec fn has_time_for_breaks(job: Job, places: [Int]) -> Bool {
+  job.breaks.is_empty() or back_at(job, inner(places)) is not none
+}
+
+spec fn can_drive(job: Job, places: [Int]) -> Bool {
+  can_visit(job, places) and has_time_for_breaks(job, places)
+}
+
+proof fn timetable_judges_slot(job: Job, times: Timetable, places: [Int], at: Int, stop: Int) {
+  require times.is_for(job, inner(places)), 1 <= at < places.size, job.has_stop(stop)
+  claim times.has_room(job, at - 1, stop)
+    == (back_at(job, inner(inserted(places, at, stop))) is not none)
+
+  prove inner(inserted(places, at, stop)) == inserted(inner(places), at - 1, stop)
+
+  has_room_is_exact(job, times, inner(places), at - 1, stop)
+}
+
+proof fn timetable_judges_cut(job: Job, times: Timetable, places: [Int], from: Int, end: Int) {
+  require times.is_for(job, inner(places)), 0 <= from <= end < places.size - 1
+  claim times.can_skip(job, from, end)
+    == (back_at(job, inner(places[..from + 1] + places[end + 1..])) is not none)
+
+  order = inner(places)
+  prove inner(places[..from + 1] + places[end + 1..]) == order[..from] + order[end..]
+  can_skip_is_exact(job, times, order, from, end)
+}
+
 // The depot is there twice, and nothing else is but the job's stops.
 spec fn lists_each_stop_once(job: Job, places: [Int], unplaced: [Int]) -> Bool {
   every place: Int {
@@ -40,6 +78,11 @@ pub proof fn sound_route_has_good_order(job: Job, route: Route) {
 
   order = route.order()
   span_agrees_with_driving(job, order)
+}
+
+pub proof fn sound_route_has_bounded_cost(job: Job, route: Route) {
+  require route.is_sound(job)
+  claim 0 <= route.cost().back_at <= 1 << 33 and 0 <= route.cost().busy <= 1 << 33
 }
 
 proof fn splits(job: Job, places: [Int], at: Int) {
@@ -74,7 +117,7 @@ spec fn inserted(places: [Int], at: Int, stop: Int) -> [Int] {
 }
 
 spec fn fits_nowhere(job: Job, places: [Int], stop: Int) -> Bool {
-  every at in 1..places.size { not can_visit(job, inserted(places, at, stop)) }
+  every at in 1..places.size { not can_drive(job, inserted(places, at, stop)) }
 }
 
 // Once the van can't leave a place before a window closes, it can't leave any later place in time.
@@ -110,6 +153,7 @@ proof fn left_out_stop_makes_it_late(job: Job, route: Route, stop: Int, at: Int)
   order = route.order()
   longer = order[..at] + [stop] + order[at..]
   prove inserted(route.places, at + 1, stop) == [depot] + longer + [depot]
+  prove inner(inserted(route.places, at + 1, stop)) == longer
   span_agrees_with_driving(job, longer)
   if not order.has(stop) { prove route.unplaced.count_of(stop) == 1 }
 }

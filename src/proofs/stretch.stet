@@ -23,12 +23,6 @@ pub spec fn Stretch.as_span(self) -> Span {
   }
 }
 
-spec fn travel_time(job: Job, from: Int, to: Int) -> Int {
-  claim result >= 0
-
-  if 0 <= from <= job.stops.size and 0 <= to <= job.stops.size { job.travel[from][to] } else { 0 }
-}
-
 spec fn visit_span(job: Job, place: Int) -> Span {
   if not (1 <= place <= job.stops.size) {
     return Span {
@@ -53,7 +47,7 @@ spec fn visit_span(job: Job, place: Int) -> Span {
 }
 
 pub spec fn join(job: Job, a: Span, b: Span) -> Span {
-  drive = travel_time(job, a.last, b.first)
+  drive = job.travel_time(a.last, b.first)
   Span {
     is_possible: a.is_possible and b.is_possible and a.earliest_end + drive <= b.latest_start,
     first: a.first,
@@ -87,21 +81,35 @@ pub proof fn spans_join(job: Job, front: [Int], back: [Int]) {
   if back.size > 1 { spans_join(job, front, shorter) }
 }
 
-proof fn span_agrees_with_free_at(job: Job, order: [Int]) {
-  require every stop in order { stop != depot }
-  claim can_visit(job, [depot] + order) == (free_at(job, order) is not none)
-  claim if free_at(job, order) is some(left) { left == span(job, [depot] + order).earliest_end }
+proof fn span_agrees_with_free_at(job: Job, order: [Int], taken: Int) {
+  require taken >= 0, every stop in order { stop != depot }
+  decreases order.size + taken
+  claim if free_at(job, order, taken) < too_late {
+    can_visit(job, [depot] + order)
+      and span(job, [depot] + order).earliest_end <= free_at(job, order, taken)
+  }
+
+  claim if taken == 0 and can_visit(job, [depot] + order) {
+    span(job, [depot] + order).earliest_end == free_at(job, order, taken)
+  }
 
   if order.size > 0 {
-    earlier = order[..order.size - 1]
-    span_agrees_with_free_at(job, earlier)
+    span_agrees_with_free_at(job, order[..order.size - 1], taken)
   }
+
+  if taken > 0 { span_agrees_with_free_at(job, order, taken - 1) }
 }
 
-// Stretches find a round possible just when the van can drive it.
+// Stretches allow every round that the van can drive. If it has no breaks, they allow no other.
 pub proof fn span_agrees_with_driving(job: Job, order: [Int]) {
   require every stop in order { stop != depot }
-  claim can_visit(job, [depot] + order + [depot]) == (back_at(job, order) is not none)
+  claim if back_at(job, order) is not none { can_visit(job, [depot] + order + [depot]) }
+  claim if job.breaks.is_empty() and can_visit(job, [depot] + order + [depot]) {
+    back_at(job, order) is not none
+  }
 
-  span_agrees_with_free_at(job, order)
+  span_agrees_with_free_at(job, order, 0)
+  span_agrees_with_free_at(job, order, 1)
+  span_agrees_with_free_at(job, order, 2)
+  span_agrees_with_free_at(job, order, 3)
 }
