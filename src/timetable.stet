@@ -55,6 +55,9 @@ pub inline fn Timetable.has_room(self, job: Job, slot: Int, stop: Int) -> Bool {
 
 // Whether the van can do without order[from..end].
 pub fn Timetable.can_skip(self, job: Job, from: Int, end: Int) -> Bool {
+  proved require @has_slot(job, from), @has_slot(job, end)
+  claim never panics
+
   @heads[from].reaches(job, @tails[end])
 }
 

@@ -102,6 +102,9 @@ pub fn Head.at_depot(job: Job) -> Head {
 
 // Returns this head followed by one more stop.
 pub inline fn Head.then(self, job: Job, number: Int) -> Head {
+  proved require job.has_place(@place), job.has_stop(number)
+  claim never panics
+
   stop = job.stop(number)
   drive = job.travel[@place][number]
   var free = copy @soonest
@@ -158,6 +161,9 @@ pub fn Tail.leave_by(self, job: Job, place: Int, taken: Int) -> Int {
 
 // Whether some placing of the breaks lets the van drive this head and then that tail.
 pub inline fn Head.reaches(self, job: Job, tail: Tail) -> Bool {
+  proved require job.has_place(@place), job.has_place(tail.place)
+  claim never panics
+
   drive = job.travel[@place][tail.place]
   for taken in 0..@soonest.size {
     if @soonest[taken] + drive <= tail.latest[taken] { return true }
@@ -213,6 +219,9 @@ pub inline fn Head.gap_to(self, job: Job, tail: Tail) -> Int {
 
 // The soonest that the van is back if it serves no more stops, or none if it's always late.
 pub fn Head.back_at(self, job: Job) -> Seconds? {
+  proved require job.has_place(@place)
+  claim never panics
+
   home = Tail.at_depot(job, job.end)
   var soonest = too_late
   for taken, left in @soonest {

@@ -20,3 +20,16 @@ proof fn good_order_repeats_no_stop(job: Job, order: [Int], at: Int) {
 
   prove order[..at + 1].count_of(order[at]) <= order.count_of(order[at]) <= 1
 }
+
+proof fn driven_round_fits_in_the_day(job: Job, order: [Int], times: [Int], breaks: [TakenBreak]) {
+  require free_after(job, order, times, breaks) is not none
+  decreases order.size + breaks.size
+  claim free_after(job, order, times, breaks) is some(free)
+    and fits_in_the_day(job, order, times, breaks, free)
+
+  if breaks.last() is some(taken) and taken.at == last_place(order) {
+    driven_round_fits_in_the_day(job, order, times, breaks[..breaks.size - 1])
+  } else if order.size > 0 {
+    driven_round_fits_in_the_day(job, order[..order.size - 1], times[..times.size - 1], breaks)
+  }
+}
