@@ -3,9 +3,7 @@
 import random
 import ./job { Job, depot }
 import ./round { is_fit_to_send }
-import ./route {
-  Route, full_route_leaves_no_room, sound_route_has_bounded_cost, sound_route_has_good_order,
-}
+import ./route { Route, full_route_leaves_no_room, sound_route_has_good_order }
 
 const longest_cut = 10
 const most_random_slots = 4
@@ -138,8 +136,6 @@ fn Search.moves_on_to(edit self, job: Job, trial: Route) -> Bool {
     return trial.unplaced.size < @current.unplaced.size
   }
 
-  proof sound_route_has_bounded_cost(job, @current)
-  proof sound_route_has_bounded_cost(job, trial)
   (was, now) = (@current.cost(), trial.cost())
   loss = now.back_at - was.back_at + now.busy - was.busy
   cycle = cooling_steps_per_stop * job.stops.size

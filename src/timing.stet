@@ -279,7 +279,8 @@ pub fn tails(job: Job, order: [Int], back_by: Seconds) -> List<Tail> {
   var tail = Tail.at_depot(job, back_by), all = List.filled(order.size + 1, tail)
   for i, stop in reverse order {
     invariant tail == all[i] and all[order.size].is_home(job, back_by)
-    invariant every each in all { job.has_place(each.place) }
+
+    // Each tail so far is the next one with its stop in front.
     invariant every at in i..order.size { all[at].precedes(job, order[at], all[at + 1]) }
 
     tail = tail.after(job, stop)

@@ -42,8 +42,6 @@ proof fn timetable_judges_slot(job: Job, times: Timetable, places: [Int], at: In
   claim times.has_room(job, at - 1, stop)
     == (back_at(job, inner(inserted(places, at, stop))) is not none)
 
-  prove inner(inserted(places, at, stop)) == inserted(inner(places), at - 1, stop)
-
   has_room_is_exact(job, times, inner(places), at - 1, stop)
 }
 
@@ -53,7 +51,6 @@ proof fn timetable_judges_cut(job: Job, times: Timetable, places: [Int], from: I
     == (back_at(job, inner(places[..from + 1] + places[end + 1..])) is not none)
 
   order = inner(places)
-  prove inner(places[..from + 1] + places[end + 1..]) == order[..from] + order[end..]
   can_skip_is_exact(job, times, order, from, end)
 }
 
@@ -78,11 +75,6 @@ pub proof fn sound_route_has_good_order(job: Job, route: Route) {
 
   order = route.order()
   span_agrees_with_driving(job, order)
-}
-
-pub proof fn sound_route_has_bounded_cost(job: Job, route: Route) {
-  require route.is_sound(job)
-  claim 0 <= route.cost().back_at <= 1 << 33 and 0 <= route.cost().busy <= 1 << 33
 }
 
 proof fn splits(job: Job, places: [Int], at: Int) {

@@ -78,14 +78,11 @@ pub proof fn head_meets_tail(
   claim head.reaches(job, all[from])
     == (back_at(job, front + order[from..]) is some(back) and back <= back_by)
 
-  if from == order.size {
-    prove front + order[from..] == front
-  } else {
+  if from < order.size {
     stop = order[from]
     head_grows(job, head, front, stop)
     stop_changes_sides(job, head, stop, all[from], all[from + 1])
     head_meets_tail(job, head.then(job, stop), front + [stop], order, back_by, all, from + 1)
-    prove front + [stop] + order[from + 1..] == front + order[from..]
   }
 }
 
