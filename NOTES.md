@@ -32,7 +32,9 @@ None.
 - Time that a call got while cores were spare isn't held against it when more vans come.
 - Requests that have arrived are taken up before any more searching, so every van gets its first
   round before any gets a better one. A connection's other replies wait while one is taken up, which
-  takes about 10 ms for 500 stops, and 0.1 s for the most awkward job.
+  takes about 10 ms for 500 stops, and 0.1 s for the most awkward job. With breaks, that's up to
+  20 ms and 0.3 s.
+- A job with breaks gets a third as many steps of search in a slice, since each takes longer.
 - If a client stops reading, her connection's requests, searches and `done` messages wait for her,
   and it's reset after a minute. Meanwhile the server takes in at most 80 MiB of her requests, so
   she has to read as she goes if she sends more than that.

@@ -41,6 +41,19 @@ fn expect_round(job: Str, round: Str, deadline_ms: Int = 500) {
   expect text.ends_with(`"round":` + round + "}\n")
 }
 
+const example: [u8] = embed "../examples/lunch.jsonl"
+
+test "the README's example of a lunch gets the round that it shows" {
+  round = `"number":1,"round":{"order":[1,2,3],"times":[41100,45300,48600],"unplaced":[],`
+    + `"seconds":10800,"breaks":[{"at":1,"begins":41700}]}}`
+  with_server(() => {
+    expect text_until_done("ann", example.utf8_lossy(), calls: 1).lines() == [
+      `{"type":"update","call":"van 2",` + round,
+      `{"type":"done","call":"van 2","reason":"deadline",` + round,
+    ]
+  })
+}
+
 const unserved = `{"order":[],"times":[],"unplaced":[1],"seconds":0,"breaks":[]}`
 
 test "a break uses time that the van would have spent waiting" {

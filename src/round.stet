@@ -155,8 +155,8 @@ pub spec fn fits_in_the_day(
     }
 }
 
-// Returns the round that serves these stops in this order and is back soonest, or none if there's
-// none that keeps the rules.
+// Returns the round that serves these stops in this order and is back soonest, or none if every
+// such round would break a rule.
 pub fn Round.of(job: Job, order: [Int]) -> Round? {
   claim never panics
   claim if result is some(round) { round.order == order and round.is_sound(job) }
@@ -244,7 +244,7 @@ spec fn Van.can_finish(self, job: Job, rest: Tail) -> Bool {
   @free_at <= rest.free_by(job, @place, @breaks.size)
 }
 
-// Takes each break that the rest of the round has no time for.
+// Takes each break that can't be put off until later in the round.
 fn Van.take_due_breaks(edit self, job: Job, rest: Tail) {
   proved require rest.is_in(job), @keeps_the_rules(job), @can_finish(job, rest)
   claim never panics

@@ -123,3 +123,21 @@ test "a better round renews a search's patience" {
   while not search.is_exhausted(job) { _ = search.run_slice(job) }
   expect search.steps > 30 * 10 * 10
 }
+
+// These numbers are from the program as it was before it had breaks.
+test "a job with no breaks is searched just as it always was" {
+  job = town(1, 60, 1500)
+  expect orders_found(job, 20).map(order => score(job, order).1)
+    == [12354, 12104, 12116, 12294, 12282, 12224, 12214, 12170, 12075, 12075, 11971, 11971]
+
+  // The next random number shows any change to a search's steps, even once it's stuck.
+  var draws = 0
+  for seed in 0..200 {
+    small = rush_hour(u32(seed), 6, 1000)
+    var search = Search.new(small)
+    while not search.is_exhausted(small) { _ = search.run_slice(small) }
+    draws += search.rng.below(1000)
+  }
+
+  expect draws == 107920
+}
