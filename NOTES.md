@@ -1,7 +1,9 @@
 # Notes
 
 ## Open questions
-None.
+- Should a round that only drives less be sent as an update? SPEC.md and rule 3 say that each update
+  serves more stops or takes less time, and the ticket on driving only says what a call ends with.
+  So it isn't sent, and a dispatcher first sees it in the `done`.
 
 ## What must always hold
 1. No stop is lost or visited twice: each is in the round once, or else on the unplaced list once.
@@ -19,11 +21,16 @@ None.
 10. No round costs my driver a break: each is taken whole and begins in its window, unless the van
     is back by the time that window closes.
 11. A break never keeps the van out longer than that order of stops needs.
+12. A round's `driving` is just what its order takes on the road.
+13. Saving driving never costs me a delivery, or gets the van back later.
+14. I never end up with a round that drives more than another that was found with as many stops in
+    the same time.
 
 ## Other rules
 - A deadline counts from when the server takes up the request. A deadline of 0 gets the first round.
 - A search gives up after 30 steps for each pair of stops without a better round. That doesn't end
   its call.
+- Less driving in the same time renews a search's patience, and counts as improving.
 - A call that improved within its last 10 slices of search gets 4 times the slices of one that
   hasn't, and 16 times those of one that has gone 100, but never more than one core. That is within
   one connection.
@@ -41,7 +48,8 @@ None.
 - If she closes her sending side while the server is waiting for her to read, that waits too, and
   her five seconds begin once she reads again.
 - The same job always gets the same rounds in the same order. More time only gets further.
-- A round that drives less but gets the van back no sooner isn't an update.
+- A round that drives less but gets the van back no sooner isn't an update. The `done` has it, with
+  the last update's `number`.
 - Where placings of the breaks tie, each break is put off for as long as it can be, or left out.
 - Each break that's left out is judged by its own `closes`. It needn't be over by `end`, or before
   the next one's window closes.
