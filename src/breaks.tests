@@ -45,7 +45,7 @@ const example: [u8] = embed "../examples/lunch.jsonl"
 
 test "the README's example of a lunch gets the round that it shows" {
   round = `"number":1,"round":{"order":[1,2,3],"times":[41100,45300,48600],"unplaced":[],`
-    + `"seconds":10800,"breaks":[{"at":1,"begins":41700}]}}`
+    + `"seconds":10800,"driving":6000,"breaks":[{"at":1,"begins":41700}]}}`
   with_server(() => {
     expect text_until_done("ann", example.utf8_lossy(), calls: 1).lines() == [
       `{"type":"update","call":"van 2",` + round,
@@ -54,11 +54,34 @@ test "the README's example of a lunch gets the round that it shows" {
   })
 }
 
-const unserved = `{"order":[],"times":[],"unplaced":[1],"seconds":0,"breaks":[]}`
+const unserved = `{"order":[],"times":[],"unplaced":[1],"seconds":0,"driving":0,"breaks":[]}`
+
+test "only the road counts as driving, each way, and not a wait, a delivery or a break" {
+  (stops, travel) = ([stop(100, 110, 5)], "[[0,10],[30,0]]")
+  served = `{"order":[1],"times":[100],"unplaced":[],`
+  (job, round): (Text, Text) = each(
+    (job_of(stops, travel), served + `"seconds":135,"driving":40}`),
+    (
+      job_of(stops, travel, `"start":0,"end":134`),
+      `{"order":[],"times":[],"unplaced":[1],"seconds":0,"driving":0}`,
+    ),
+    (
+      with_breaks(job_of(stops, travel), [pause(105, 110, 20)]),
+      served + `"seconds":155,"driving":40,"breaks":[{"at":1,"begins":105}]}`,
+    ),
+  )
+
+  with_server(() => {
+    expect text_until_done("ann", plan("a", job, each(0, 500)), calls: 1).lines() == [
+      `{"type":"update","call":"a","number":1,"round":` + round + "}",
+      `{"type":"done","call":"a","reason":"deadline","number":1,"round":` + round + "}",
+    ]
+  })
+}
 
 test "a break uses time that the van would have spent waiting" {
   job = job_of([stop(0, 10, 5), stop(100, 110, 5)])
-  round = `{"order":[1,2],"times":[10,100],"unplaced":[],"seconds":115`
+  round = `{"order":[1,2],"times":[10,100],"unplaced":[],"seconds":115,"driving":30`
   with_server(() => {
     expect_round(with_breaks(job, [pause(20, 60, 30)]), round + `,"breaks":[{"at":1,"begins":20}]}`)
     expect_round(with_breaks(job, []), round + "}")
@@ -70,16 +93,18 @@ test "two breaks are taken at one stop, and a third is left for the depot" {
   with_server(
     () => expect_round(
       with_breaks(job, [pause(20, 20, 10), pause(20, 40, 15), pause(115, 200, 30)]),
-      `{"order":[1,2],"times":[10,100],"unplaced":[],"seconds":115,`
+      `{"order":[1,2],"times":[10,100],"unplaced":[],"seconds":115,"driving":30,`
         + `"breaks":[{"at":1,"begins":20},{"at":1,"begins":30}]}`,
     )
   )
 }
 
 test "a break is only left out if the van is back by its close, and counts toward the shift" {
-  rested = `{"order":[1],"times":[10],"unplaced":[],"seconds":60,"breaks":[{"at":1,"begins":20}]}`
+  rested = `{"order":[1],"times":[10],"unplaced":[],"seconds":60,"driving":20,`
+    + `"breaks":[{"at":1,"begins":20}]}`
+  unrested = `{"order":[1],"times":[10],"unplaced":[],"seconds":25,"driving":20,"breaks":[]}`
   (closes, shift, round) = each(
-    (25, `"start":0`, `{"order":[1],"times":[10],"unplaced":[],"seconds":25,"breaks":[]}`),
+    (25, `"start":0`, unrested),
     (24, `"start":0`, rested),
     (24, `"start":0,"end":60`, rested),
     (24, `"start":0,"end":59`, unserved),
@@ -93,7 +118,8 @@ test "a break is taken before the van leaves, and outranks a stop" {
   with_server(() => {
     expect_round(
       with_breaks(job_of([stop(0, 40, 50)]), [pause(0, 20, 30)]),
-      `{"order":[1],"times":[40],"unplaced":[],"seconds":100,"breaks":[{"at":0,"begins":0}]}`,
+      `{"order":[1],"times":[40],"unplaced":[],"seconds":100,"driving":20,`
+        + `"breaks":[{"at":0,"begins":0}]}`,
     )
     expect_round(with_breaks(job_of([stop(0, 39, 50)]), [pause(0, 20, 30)]), unserved)
   })
@@ -102,10 +128,11 @@ test "a break is taken before the van leaves, and outranks a stop" {
 test "a break turns the order around" {
   job = job_of([stop(0, 100, 5), stop(0, 30, 5)], "[[0,10,20],[20,0,10],[10,20,0]]")
   with_server(() => {
-    expect_round(job, `{"order":[1,2],"times":[10,25],"unplaced":[],"seconds":40}`)
+    expect_round(job, `{"order":[1,2],"times":[10,25],"unplaced":[],"seconds":40,"driving":30}`)
     expect_round(
       with_breaks(job, [pause(25, 25, 30)]),
-      `{"order":[2,1],"times":[20,75],"unplaced":[],"seconds":100,"breaks":[{"at":2,"begins":25}]}`,
+      `{"order":[2,1],"times":[20,75],"unplaced":[],"seconds":100,"driving":60,`
+        + `"breaks":[{"at":2,"begins":25}]}`,
     )
   })
 }
@@ -115,7 +142,8 @@ test "a break goes where it gets the van back soonest, in every update" {
   with_server(
     () => expect_round(
       with_breaks(job, [pause(30, 60, 20)]),
-      `{"order":[1,2],"times":[10,25],"unplaced":[],"seconds":90,"breaks":[{"at":2,"begins":30}]}`,
+      `{"order":[1,2],"times":[10,25],"unplaced":[],"seconds":90,"driving":60,`
+        + `"breaks":[{"at":2,"begins":30}]}`,
       deadline_ms: each(0, 500),
     )
   )
@@ -127,7 +155,8 @@ test "a break may close as the shift starts, and its times may be the largest th
   with_server(() => {
     expect_round(
       with_breaks(job, [pause(0, 7, 1), pause(last, last, last)]),
-      `{"order":[1],"times":[18],"unplaced":[],"seconds":26,"breaks":[{"at":0,"begins":7}]}`,
+      `{"order":[1],"times":[18],"unplaced":[],"seconds":26,"driving":20,`
+        + `"breaks":[{"at":0,"begins":7}]}`,
     )
     expect_round(with_breaks(job, [pause(0, 7, last), pause(7, last, last)]), unserved)
     expect_round(with_breaks(job, [pause(7, 7, 1), pause(7, 7, 1)]), unserved)

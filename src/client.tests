@@ -15,7 +15,7 @@ pub fn send(connection: Str, text: Str) -> Text {
 pub const small_job = `{"start":0,"stops":[{"opens":0,"closes":50},{"opens":0,"closes":5}],`
   + `"travel":[[0,10,20],[10,0,10],[20,10,0]]}`
 
-pub const small_round = `{"order":[1],"times":[10],"unplaced":[2],"seconds":20}`
+pub const small_round = `{"order":[1],"times":[10],"unplaced":[2],"seconds":20,"driving":20}`
 
 pub fn plan(call: Str, job: Str = small_job, deadline_ms: Int = 0) -> Text {
   `{"type":"plan","call":"` + call + `","deadline_ms":` + "{deadline_ms}" + `,"job":` + job + "}\n"

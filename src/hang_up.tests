@@ -29,7 +29,8 @@ fn with_server(places: Int, scenario: fn()) {
 const one_stop =
   `{"start":0,"stops":[{"opens":0,"closes":10,"service":5}],"travel":[[0,10],[10,0]]}`
 
-const its_round = `"number":1,"round":{"order":[1],"times":[10],"unplaced":[],"seconds":25}}` + "\n"
+const its_round =
+  `"number":1,"round":{"order":[1],"times":[10],"unplaced":[],"seconds":25,"driving":20}}` + "\n"
 
 fn update(call: Str) -> Text { `{"type":"update","call":"` + call + `",` + its_round }
 

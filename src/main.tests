@@ -28,8 +28,10 @@ test "a first round comes at once, and the call ends at its deadline" {
 const example: [u8] = embed "../examples/van.jsonl"
 
 test "the README's example gets the rounds that it shows" {
-  first = `"number":1,"round":{"order":[1],"times":[700],"unplaced":[2,3,4],"seconds":1520}}`
-  best = `"number":2,"round":{"order":[3,2,4],"times":[200,600,920],"unplaced":[1],"seconds":1440}}`
+  first = `"number":1,"round":{"order":[1],"times":[700],"unplaced":[2,3,4],`
+    + `"seconds":1520,"driving":1400}}`
+  best = `"number":2,"round":{"order":[3,2,4],"times":[200,600,920],"unplaced":[1],`
+    + `"seconds":1440,"driving":1000}}`
   with_server(() => {
     expect client.text_until_done("ann", example.utf8_lossy(), calls: 1).lines() == [
       `{"type":"update","call":"van 1",` + first,

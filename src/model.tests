@@ -33,6 +33,11 @@ fn drive_on(job: Job, order: [Int], here: Int, clock: Int, owed: [Break]) -> Int
   best
 }
 
+pub fn driving(job: Job, order: [Int]) -> Int {
+  places = [0] + order + [0]
+  List.filled_by(order.size + 1, leg => Int(job.travel[places[leg]][places[leg + 1]])).sum()
+}
+
 // Follows a round as its driver would, and checks every time in it.
 pub fn expect_drivable(job: Job, round: Round) {
   expect (round.breaks is none) == job.breaks.is_empty() and round.times.size == round.order.size
@@ -57,6 +62,7 @@ pub fn expect_drivable(job: Job, round: Round) {
   }
 
   expect clock == job.start + round.seconds and clock <= job.end
+  expect round.driving == driving(job, round.order)
   expect taken == breaks.size and job.breaks[taken..].all(pause => clock <= pause.closes)
 }
 

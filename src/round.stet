@@ -11,6 +11,7 @@ pub type Round {
   pub readonly times: List<Int>,  // when each of those deliveries begins
   pub readonly unplaced: List<Int>,  // the other stops
   pub readonly seconds: Int,  // from the van's start until it's back at the depot
+  pub readonly driving: Int,  // how many of those seconds it's on the road
   pub readonly breaks: List<TakenBreak>? = none,  // none if the job has no breaks
 }
 
@@ -63,8 +64,16 @@ pub spec fn Round.is_on_time(self, job: Job) -> Bool {
     and (@breaks is none) == job.breaks.is_empty()
 }
 
+// The travel times from the depot, through these stops, and back.
+pub spec fn road_time(job: Job, order: [Int]) -> Int { road_time_to(job, order, depot) }
+
+spec fn road_time_to(job: Job, order: [Int], place: Int) -> Int {
+  last = order.last() else return job.travel_time(depot, place)
+  road_time_to(job, order[..order.size - 1], last) + job.travel_time(last, place)
+}
+
 pub spec fn Round.is_sound(self, job: Job) -> Bool {
-  @lists_each_stop_once(job) and @is_on_time(job)
+  @lists_each_stop_once(job) and @is_on_time(job) and @driving == road_time(job, @order)
 }
 
 // No other placing of the breaks gets the van back sooner, as `sound_rounds_have_good_orders`
@@ -188,8 +197,23 @@ pub fn Round.of(job: Job, order: [Int]) -> Round? {
     times,
     unplaced,
     seconds: left + job.travel[place][depot] - job.start,
+    driving: driving_of(job, order),
     breaks: if job.breaks.is_empty() { none } else { breaks },
   }
+}
+
+pub fn driving_of(job: Job, order: [Int]) -> Int {
+  proved require is_good_order(job, order)
+  claim never panics
+  claim result == road_time(job, order)
+
+  var total = 0, here = depot
+  for stop in order {
+    total += job.travel[here][stop]
+    here = stop
+  }
+
+  total + job.travel[here][depot]
 }
 
 // Returns the stops that aren't in `order`, or none if it repeats a stop or has something else.

@@ -5,8 +5,9 @@ import ./samples { along_a_road, scrambled, window, with_breaks }
 test "a round counts driving, waiting and service, and lists the stops that it leaves out" {
   job = along_a_road([window(0, 500, 7), window(0, 0), window(200, 300, 5)], start: 100)
   expect Round.of(job, [3, 1])
-    == Round { order: [3, 1], times: [200, 225], unplaced: [2], seconds: 142 }
-  expect Round.of(job, []) == Round { order: [], times: [], unplaced: [1, 2, 3], seconds: 0 }
+    == Round { order: [3, 1], times: [200, 225], unplaced: [2], seconds: 142, driving: 60 }
+  expect Round.of(job, [])
+    == Round { order: [], times: [], unplaced: [1, 2, 3], seconds: 0, driving: 0 }
 }
 
 test "the last second of a window or a shift counts, and the next doesn't" {

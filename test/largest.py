@@ -127,6 +127,8 @@ def check_round(job, found):
     back = leaves(here, now) + job["travel"][here][0]
     assert back == job["start"] + found["seconds"] <= job.get("end", LAST_SECOND)
     assert not taken and all(back <= pause["closes"] for pause in owed)
+    places = [0] + found["order"] + [0]
+    assert found["driving"] == sum(job["travel"][a][b] for a, b in zip(places, places[1:]))
 
 
 def check_no_room(job, found):
