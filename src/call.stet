@@ -2,16 +2,17 @@
 import ./job { Job }
 import ./protocol { CallId, Done, Ending, Reply, Update }
 import ./round {
-  Round, is_fit_to_send, is_good_order, leaves_no_room, sound_rounds_have_good_orders,
+  Round, is_better, is_fit_to_send, is_good_order, is_worth_an_update, leaves_no_room,
+  sound_rounds_have_good_orders,
 }
-import ./timing { back_at }
 
 pub type Call {
   pub readonly id: CallId,
   pub readonly job: Frozen<Job>,
   pub readonly deadline: MonotonicTime,
   pub readonly best: Round,
-  pub readonly number: Int = 1,  // which update `best` is
+  // of the last update, which is as quick as `best` but may drive more
+  pub readonly number: Int = 1,
 }
   claim @best.is_sound(@job.value)
   claim @best.is_quickest(@job.value)
@@ -34,13 +35,14 @@ fn checked(job: Job, order: [Int]) -> Round {
   Round.of(job, order) else panic("the search only proposes orders that keep the rules")
 }
 
-pub fn Call.latest_update(self) -> Update {
+pub fn Call.best_as_update(self) -> Update {
   claim result.call == @id and result.number == @number and result.round == @best
 
   Update { call: @id, number: @number, round: @best }
 }
 
-// Makes this order the call's best round if it beats that, and returns the update to send.
+// Makes this order the call's best round if it's better, and returns any update to send. A round
+// that only drives less isn't an update, so it's kept for the `done`.
 pub fn Call.offer(edit self, order: [Int]) -> Update? {
   proved require is_fit_to_send(@job.value, order)
   claim @id == old @id and @job == old @job and @deadline == old @deadline
@@ -52,6 +54,12 @@ pub fn Call.offer(edit self, order: [Int]) -> Update? {
       and update.number == @number
       and @number == old @number + 1
   } else {
+    @number == old @number and @best.is_as_quick_as(old @best)
+  }
+
+  claim if is_better(@job.value, order, (old @best).order) {
+    @best.order == order
+  } else {
     self == old self
   }
 
@@ -60,10 +68,13 @@ pub fn Call.offer(edit self, order: [Int]) -> Update? {
     if offered.order == order and offered.is_sound(@job.value) { not offered.beats(@best) }
   }
 
-  claim (result is not none) == is_better(@job.value, order, (old @best).order)
+  claim (result is not none) == is_worth_an_update(@job.value, order, (old @best).order)
 
   // She never loses a delivery to an update, however much time that would save.
   claim @best.order.size >= (old @best).order.size
+
+  // Nor does saving driving ever get the van back later.
+  claim @best.order.size > (old @best).order.size or @best.seconds <= (old @best).seconds
 
   round = checked(@job.value, order)
   proof sound_rounds_have_good_orders(@job.value, round)
@@ -75,35 +86,42 @@ pub fn Call.offer(edit self, order: [Int]) -> Update? {
     sound_rounds_have_good_orders(@job.value, offered)
   }
 
-  if (round.order.size, -round.seconds) <= (@best.order.size, -@best.seconds) { return none }
+  score = (round.order.size, -round.seconds)
+  best_score = (@best.order.size, -@best.seconds)
+  if score < best_score { return none }
+  if score == best_score {
+    if round.driving < @best.driving { @best = round }
+    return none
+  }
+
   @best = round
   @number += 1
-  @latest_update()
+  @best_as_update()
 }
 
-// It serves more stops, or as many and gets the van back sooner.
-spec fn is_better(job: Job, order: [Int], other: [Int]) -> Bool {
-  order.size > other.size
-    or (order.size == other.size
-      and back_at(job, order) is some(back)
-      and back_at(job, other) is some(other_back)
-      and back < other_back)
+// The best of `first` and `orders`. Of those that tie, it's the earliest.
+pub spec fn best_of(job: Job, first: [Int], orders: [List<Int>]) -> [Int] {
+  last = orders.last() else return first
+  earlier = best_of(job, first, orders[..orders.size - 1])
+  if is_better(job, last, earlier) { last } else { earlier }
 }
 
-// Those of `orders` that are better than `best`, and than every order before them.
+// Those of `orders` that are worth an update after `best`, and after every order before them.
 spec fn improvements(job: Job, best: [Int], orders: [List<Int>]) -> [List<Int>] {
   last = orders.last() else return []
   earlier = improvements(job, best, orders[..orders.size - 1])
-  if is_better(job, last, earlier.last() else best) { earlier + [last] } else { earlier }
+  if is_worth_an_update(job, last, earlier.last() else best) { earlier + [last] } else { earlier }
 }
 
-// The replies are the updates that take `was` to this call, and each beats the one before it.
+// The replies are the updates that take `was` to this call, and each beats the one before it. Its
+// best round is the last of them, or else is as quick and drives less.
 pub spec fn Call.follows(self, was: Call, replies: [Reply]) -> Bool {
+  told = was.best_after(replies, replies.size)
   @id == was.id
     and @job == was.job
     and @deadline == was.deadline
     and @number == was.number + replies.size
-    and @best == was.best_after(replies, replies.size)
+    and (@best == told or (@best.is_as_quick_as(told) and @best.driving < told.driving))
     and every i, reply in replies {
       reply is :update(update)
         and update.call == was.id
@@ -120,7 +138,7 @@ spec fn Call.best_after(self, replies: [Reply], count: Int) -> Round {
   if replies.get(count - 1) is some(:update(update)) { update.round } else { @best }
 }
 
-// There's one reply for each of `orders` that improves on all before it, and none for the others.
+// There's one reply for each of `orders` that beats all before it, and none for the others.
 pub spec fn Call.is_owed(self, replies: [Reply], orders: [List<Int>]) -> Bool {
   owed = improvements(@job.value, @best.order, orders)
   replies.size == owed.size
@@ -131,6 +149,7 @@ pub spec fn Call.is_owed(self, replies: [Reply], orders: [List<Int>]) -> Bool {
 pub fn Call.offer_each(edit self, orders: [List<Int>]) -> List<Reply> {
   proved require every order in orders { is_fit_to_send(@job.value, order) }
   claim @follows(old self, result) and (old self).is_owed(result, orders)
+  claim @best.order == best_of(@job.value, (old @best).order, orders)
 
   var replies = List<Reply>()
   for order in orders {

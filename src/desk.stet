@@ -1,6 +1,6 @@
 // The open calls of one connection. Nothing here waits or reads the clock, and each change returns
 // the replies to send.
-import ./call { Call }
+import ./call { Call, best_of }
 import ./job { Job }
 import ./protocol { CallId, Ending, Plan, Refusal, Refused, Reply }
 import ./round { is_fit_to_send }
@@ -70,7 +70,7 @@ pub fn Desk.plan(edit self, take plan: Plan, now: MonotonicTime) -> Reply {
       and opened.call.job.value == (old plan).job
       and opened.call.deadline == now + Duration.from_ms((old plan).deadline_ms)
       and opened.call.number == 1
-      and result == :update(opened.call.latest_update())
+      and result == :update(opened.call.best_as_update())
   }
 
   if @position(plan.call) is not none { return refusal(plan.call, :call_in_use) }
@@ -79,7 +79,7 @@ pub fn Desk.plan(edit self, take plan: Plan, now: MonotonicTime) -> Reply {
   Plan { call: id, deadline_ms, job } = take plan
   search = Search.new(job)
   call = Call.new(id, job, now + Duration.from_ms(deadline_ms), search.order())
-  first = call.latest_update()
+  first = call.best_as_update()
   least_spent =
     @open.filter_map(open => if open.is_searching() { open.share.spent } else { none }).min()
   @open.push(Open { call, search, share: Share.new(least_spent else 0) })
@@ -222,7 +222,7 @@ spec fn Open.awaits(self, progress: Progress) -> Bool {
   @call.id == progress.id and @call.job == progress.job and @search.steps == progress.first_step
 }
 
-// Keeps a slice's work if a call awaits it, and returns an update for each better round in it.
+// Keeps a slice's work if a call awaits it, and returns the updates that come of it.
 pub fn Desk.record(edit self, take progress: Progress) -> List<Reply> {
   claim @open.size == (old @open).size
   claim result.is_empty() or any was in old @open { was.awaits(old progress) }
@@ -230,6 +230,8 @@ pub fn Desk.record(edit self, take progress: Progress) -> List<Reply> {
     if was.awaits(old progress) {
       @open[i].call.follows(was.call, result)
         and was.call.is_owed(result, (old progress).found)
+        and @open[i].call.best.order
+          == best_of(was.call.job.value, was.call.best.order, (old progress).found)
         and identical(@open[i].search, (old progress).search)
     } else {
       identical(@open[i], was)

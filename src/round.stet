@@ -87,6 +87,28 @@ pub spec fn Round.beats(self, other: Round) -> Bool {
   @order.size > other.order.size or (@order.size == other.order.size and @seconds < other.seconds)
 }
 
+pub spec fn Round.is_as_quick_as(self, other: Round) -> Bool {
+  @order.size == other.order.size and @seconds == other.seconds
+}
+
+// It serves more stops, or as many and gets the van back sooner.
+pub spec fn is_worth_an_update(job: Job, order: [Int], other: [Int]) -> Bool {
+  order.size > other.size
+    or (order.size == other.size
+      and back_at(job, order) is some(back)
+      and back_at(job, other) is some(other_back)
+      and back < other_back)
+}
+
+// Driving only decides between orders that serve as many stops and get the van back as soon.
+pub spec fn is_better(job: Job, order: [Int], other: [Int]) -> Bool {
+  if order.size == other.size and back_at(job, order) == back_at(job, other) {
+    road_time(job, order) < road_time(job, other)
+  } else {
+    is_worth_an_update(job, order, other)
+  }
+}
+
 // The order repeats no stop, and the van can keep to it.
 pub spec fn is_good_order(job: Job, order: [Int]) -> Bool {
   back_at(job, order) is not none and every stop in 1..=job.stops.size { order.count_of(stop) <= 1 }
