@@ -2,10 +2,9 @@
 import json
 import server/scenarios
 import ./client {
-  accept, decoded, expect_whole_call, plan, replies_until_done, send, small_job, small_round,
-  text_until_done,
+  accept, expect_round, expect_whole_call, job_of, pause, plan, replies_until_done, send, small_job,
+  small_round, stop, text_until_done, with_breaks,
 }
-import ./job { Job }
 import ./main
 import ./samples
 
@@ -13,32 +12,6 @@ with scenarios
 
 fn with_server(scenario: fn()) {
   scenarios.run(main.main, settings: ["--listen", "127.0.0.1:8090"], scenario)
-}
-
-fn pause(opens: Int, closes: Int, seconds: Int) -> Text {
-  "\{\"opens\":{opens},\"closes\":{closes},\"seconds\":{seconds}}"
-}
-
-fn with_breaks(job: Str, breaks: [Text]) -> Text {
-  job.trim_suffix("}") + `,"breaks":[` + breaks.join(",") + "]}"
-}
-
-fn stop(opens: Int, closes: Int, service: Int) -> Text {
-  "\{\"opens\":{opens},\"closes\":{closes},\"service\":{service}}"
-}
-
-// Unless `travel` says otherwise, each place is 10 seconds from the others.
-fn job_of(stops: [Text], travel: Str? = none, shift: Str = `"start":0`) -> Text {
-  places = stops.size + 1
-  even = json.encode(List.filled_by(places, a => List.filled_by(places, b => 10 * Int(a != b))))
-  `{` + shift + `,"stops":[` + stops.join(",") + `],"travel":` + (travel else even) + "}"
-}
-
-// Checks every update against the model, and the text of the `done`.
-fn expect_round(job: Str, round: Str, deadline_ms: Int = 500) {
-  text = text_until_done("ann", plan("a", job, deadline_ms), calls: 1)
-  _ = expect_whole_call(decoded(text), "a", json.decode<Job>(job))
-  expect text.ends_with(`"round":` + round + "}\n")
 }
 
 const example: [u8] = embed "../examples/lunch.jsonl"

@@ -11,7 +11,7 @@ pub type Call {
   pub readonly job: Frozen<Job>,
   pub readonly deadline: MonotonicTime,
   pub readonly best: Round,
-  // of the last update, which is as quick as `best` but may drive more
+  // The last update's number. Its round is as quick as `best`, but may drive more.
   pub readonly number: Int = 1,
 }
   claim @best.is_sound(@job.value)

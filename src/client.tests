@@ -48,10 +48,7 @@ pub fn expect_whole_call(replies: [Reply], id: Str, job: Job) -> Done {
     if reply is :update(update) and update.call == id {
       round = update.round
       expect ends.is_empty() and update.number == rounds.size + 1
-      expect (round.order + round.unplaced).sorted() == List.filled_by(job.stops.size, i => i + 1)
-      model.expect_drivable(job, round)
-      expect model.drive(job, round.order) == round.seconds
-      expect not model.has_room(job, round.order)
+      model.expect_fit_to_send(job, round)
       if rounds.last() is some(last) {
         expect (round.unplaced.size, round.seconds) < (last.unplaced.size, last.seconds)
       }
@@ -61,6 +58,34 @@ pub fn expect_whole_call(replies: [Reply], id: Str, job: Job) -> Done {
   }
 
   expect ends.size == 1
-  expect ends[0].round == rounds.last() and ends[0].number == rounds.size
-  ends[0]
+  done = ends[0]
+  expect done.number == rounds.size
+  model.expect_last_word(job, done.round, rounds.last() else panic("a call had no update"))
+  done
+}
+
+pub fn pause(opens: Int, closes: Int, seconds: Int) -> Text {
+  "\{\"opens\":{opens},\"closes\":{closes},\"seconds\":{seconds}}"
+}
+
+pub fn with_breaks(job: Str, breaks: [Text]) -> Text {
+  job.trim_suffix("}") + `,"breaks":[` + breaks.join(",") + "]}"
+}
+
+pub fn stop(opens: Int, closes: Int, service: Int) -> Text {
+  "\{\"opens\":{opens},\"closes\":{closes},\"service\":{service}}"
+}
+
+// Unless `travel` says otherwise, each place is 10 seconds from the others.
+pub fn job_of(stops: [Text], travel: Str? = none, shift: Str = `"start":0`) -> Text {
+  places = stops.size + 1
+  even = json.encode(List.filled_by(places, a => List.filled_by(places, b => 10 * Int(a != b))))
+  `{` + shift + `,"stops":[` + stops.join(",") + `],"travel":` + (travel else even) + "}"
+}
+
+// Checks every update against the model, and the text of the `done`.
+pub fn expect_round(job: Str, round: Str, deadline_ms: Int = 500) {
+  text = text_until_done("ann", plan("a", job, deadline_ms), calls: 1)
+  _ = expect_whole_call(decoded(text), "a", json.decode<Job>(job))
+  expect text.ends_with(`"round":` + round + "}\n")
 }

@@ -255,6 +255,6 @@ pub fn Desk.record(edit self, take progress: Progress) -> List<Reply> {
   edit open = @open[at]
   open.search = search
   replies = open.call.offer_each(found)
-  open.share.charge_slice(has_improved: not replies.is_empty(), most_spent)
+  open.share.charge_slice(has_improved: not found.is_empty(), most_spent)
   replies
 }

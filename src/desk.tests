@@ -1,5 +1,5 @@
 import ./protocol { Update }
-import ./samples { town }
+import ./samples { town, with_late_stop }
 
 fn Desk.open_van(edit self, id: CallId, now: MonotonicTime, deadline_ms: Int = 1000) {
   expect @plan(Plan { call: id, deadline_ms, job: town(1, 40, 3000) }, now) is :update(_)
@@ -59,13 +59,16 @@ test "on several cores, no call is searched twice at once" {
   expect desk.next_to_search(8) == ["a", "b", "c"]
 }
 
-test "a real search is charged by whether it improved" {
+test "a real search is charged by whether it improved, if only in its driving" {
+  job = each(town(1, 40, 3000), with_late_stop(town(1, 40, 30_000)))
   var desk = Desk.new(), expected = Share.new(0), fruitful = 0
-  desk.open_van("a", Clock.monotonic())
+  _ = desk.plan(Plan { call: "a", deadline_ms: 1000, job }, Clock.monotonic())
   for _ in 0..30 {
+    driving = desk.open[0].call.best.driving
     updates = desk.record(desk.next_slice("a").run())
-    fruitful += Int(updates.size > 0)
-    expected.charge_slice(updates.size > 0, most_spent: expected.spent)
+    has_improved = updates.size > 0 or desk.open[0].call.best.driving < driving
+    fruitful += Int(has_improved)
+    expected.charge_slice(has_improved, most_spent: expected.spent)
     expect desk.open[0].share == expected
   }
 

@@ -6,6 +6,7 @@ import ./client {
   accept, decoded, expect_whole_call, plan, replies_until_done, send, small_job, small_round,
 }
 import ./job { Job }
+import ./model
 import ./samples { town }
 import ./search { Search }
 
@@ -41,11 +42,12 @@ test "the README's example gets the rounds that it shows" {
   })
 }
 
-// How many rounds the search finds when it's left to itself. A first round may already be the best.
-fn rounds_to_be_found(job: Job) -> Int {
-  var search = Search.new(job), count = 1
-  while not search.is_exhausted(job) { count += search.run_slice(job).size }
-  count
+// The orders that the search finds when it's left to itself. The first may already be the best.
+fn orders_to_be_found(job: Job) -> List<List<Int>> {
+  var search = Search.new(job), orders = List<List<Int>>()
+  orders.push(search.order())
+  while not search.is_exhausted(job) { orders.append(search.run_slice(job)) }
+  orders
 }
 
 test "twenty vans on one connection each get every better round, and then the best" {
@@ -56,7 +58,9 @@ test "twenty vans on one connection each get every better round, and then the be
     expect replies.size > 3 * 20
     for van, job in jobs {
       done = expect_whole_call(replies, "van {van}", job)
-      expect done.reason == :deadline and done.number == rounds_to_be_found(job)
+      orders = orders_to_be_found(job)
+      expect done.reason == :deadline and done.number == model.updates_among(job, orders).size
+      expect done.round.order == orders.last()
     }
   })
 }

@@ -78,12 +78,46 @@ pub fn has_room(job: Job, order: [Int]) -> Bool {
   false
 }
 
-// Tries every order that begins with `prefix`. Returns the least (stops left out, time taken).
-pub fn optimum(job: Job, prefix: [Int] = []) -> (Int, Int)? {
-  var scores = List<(Int, Int)>()
-  if drive(job, prefix) is some(time) { scores.push((job.stops.size - prefix.size, time)) }
+pub fn expect_fit_to_send(job: Job, round: Round) {
+  expect (round.order + round.unplaced).sorted() == List.filled_by(job.stops.size, i => i + 1)
+  expect_drivable(job, round)
+  expect drive(job, round.order) == round.seconds
+  expect not has_room(job, round.order)
+}
+
+// A call ends with its last update's round, or with one that's just as quick and drives less.
+pub fn expect_last_word(job: Job, done: Round, update: Round) {
+  if done == update { return }
+  expect_fit_to_send(job, done)
+  expect done.order.size == update.order.size and done.seconds == update.seconds
+  expect done.driving < update.driving
+}
+
+// The stops left out, the time taken and the driving. Less is better, in that order.
+pub fn score(job: Job, order: [Int]) -> (Int, Int, Int) {
+  time = drive(job, order) else panic("the van is late")
+  (job.stops.size - order.size, time, driving(job, order))
+}
+
+// The orders that serve more stops than all before them, or as many in less time.
+pub fn updates_among(job: Job, orders: [List<Int>]) -> List<List<Int>> {
+  var updates = List<List<Int>>(), best: (Int, Int)? = none
+  for order in orders {
+    (left_out, time, _) = score(job, order)
+    if best is some(so_far) and so_far <= (left_out, time) { continue }
+    best = (left_out, time)
+    updates.push(order)
+  }
+
+  updates
+}
+
+// Tries every order that begins with `prefix`, and returns the least score.
+pub fn optimum(job: Job, prefix: [Int] = []) -> (Int, Int, Int)? {
+  var scores = List<(Int, Int, Int)>()
+  if drive(job, prefix) is not none { scores.push(score(job, prefix)) }
   for stop in 1..=job.stops.size {
-    if not prefix.has(stop) and optimum(job, prefix + [stop]) is some(score) { scores.push(score) }
+    if not prefix.has(stop) and optimum(job, prefix + [stop]) is some(least) { scores.push(least) }
   }
 
   scores.min()

@@ -31,8 +31,6 @@ pub spec fn Route.is_sound(self, job: Job) -> Bool {
   @is_on_time(job) and @keeps_breaks(job) and lists_each_stop_once(job, @places, @unplaced)
 }
 
-pub spec fn Route.has_cost(self) -> Bool { @tails.size > 0 }
-
 pub spec fn Route.is_full(self, job: Job) -> Bool {
   every stop in @unplaced { fits_nowhere(job, @places, stop) }
 }

@@ -73,6 +73,12 @@ pub fn rush_hour(seed: u32, count: Size, width: Size) -> Job {
   Job { start: 0, stops, travel }
 }
 
+// Makes the last stop's window so late that it settles when the van gets back.
+pub fn with_late_stop(job: Job) -> Job {
+  stops = job.stops[..job.stops.size - 1] + [window(100_000, 100_000)]
+  Job { ..job, stops, end: 200_000 }
+}
+
 // Adds one to three breaks at random, within `day` of the start, or else within the shift. Their
 // windows may touch, or be a single second, and one may last beyond the close of the next.
 pub fn with_breaks(seed: u32, job: Job, day: Int? = none) -> Job {

@@ -2,14 +2,15 @@
 // alone soon get stuck, so each step first takes a few stops out and puts them back elsewhere.
 import random
 import ./job { Job, depot }
-import ./round { is_fit_to_send }
+import ./round { driving_of, is_fit_to_send }
 import ./route { Route, full_route_leaves_no_room, sound_route_has_good_order }
 
 const longest_cut = 10
 const most_random_slots = 4
 const cooling_steps_per_stop = 30
 
-// The fruitless steps, for each pair of stops, after which a search is stuck and then gives up.
+// For each pair of stops, the steps without an update after which a search is stuck, and the
+// fruitless steps after which it gives up.
 const stuck_after = 20
 const patience = 30
 
@@ -25,17 +26,19 @@ pub type Search {
   best: Rank,
   rng: random.Rng,
   pub readonly steps: Size = 0,
-  fruitless_steps: Size = 0,
+  steps_since_update: Size = 0,  // since it last served more stops or got the van back sooner
+  fruitless_steps: Size = 0,     // since it last did that or saved any driving
 }
 
 // What the caller cares about. Less is better.
-data Rank is Ordered { unplaced: Int, back_at: Int }
+data Rank is Ordered { unplaced: Int, back_at: Int, driving: Int }
 
-fn rank(route: Route) -> Rank {
-  proved require route.has_cost()
+fn rank(job: Job, route: Route) -> Rank {
+  proved require route.is_sound(job)
   claim never panics
 
-  Rank { unplaced: route.unplaced.size, back_at: route.cost().back_at }
+  driving = driving_of(job, route.order())
+  Rank { unplaced: route.unplaced.size, back_at: route.cost().back_at, driving }
 }
 
 pub spec fn Search.is_for(self, job: Job) -> Bool { @current.is_sound(job) }
@@ -48,38 +51,55 @@ pub fn Search.new(job: Job) -> Search {
   first = Route.new(job)
   proof sound_route_has_good_order(job, first)
   proof full_route_leaves_no_room(job, first)
-  Search { current: first, best: rank(first), rng: random.new(0) }
+  Search { current: first, best: rank(job, first), rng: random.new(0) }
 }
 
 pub fn Search.order(self) -> [Int] { @current.order() }
 
-// Searches for a millisecond or two. Returns each order that beat all those before it.
+// Searches for a millisecond or two. Returns each order that's better than all before it.
 pub fn Search.run_slice(edit self, job: Job) -> List<List<Int>> {
   proved require @is_for(job)
-  claim never panics except [Search.run_slice]  // That only counts its steps and effort.
+  claim never panics except [Search.run_slice, Search.step]  // They count effort and steps.
   claim @is_for(job) and every order in result { is_fit_to_send(job, order) }
 
   slowdown = if job.breaks.is_empty() { 1 } else { slowdown_with_breaks }
   var found = List<List<Int>>(), effort = 0
   while effort < slice_effort and not @is_exhausted(job) {
     effort += slowdown * (@current.order().size + 10) * (@current.unplaced.size + 40)
-    trial = @shaken(job)
-
-    // These turn what's known of a route into what's promised of its order.
-    proof sound_route_has_good_order(job, trial)
-    proof full_route_leaves_no_room(job, trial)
-
-    @steps += 1
-    @fruitless_steps += 1
-    if rank(trial) < @best {
-      @best = rank(trial)
-      @fruitless_steps = 0
-      found.push(trial.order())
-    }
-
-    if @moves_on_to(job, trial) { @current = trial }
+    if @step(job) is some(order) { found.push(order) }
   }
 
+  found
+}
+
+// Tries one more route, and returns its order if it's the best so far.
+fn Search.step(edit self, job: Job) -> List<Int>? {
+  proved require @is_for(job), job.stops.size > 0
+  claim never panics except [Search.step]
+  claim @is_for(job) and if result is some(order) { is_fit_to_send(job, order) }
+
+  trial = @shaken(job)
+
+  // These turn what's known of a route into what's promised of its order.
+  proof sound_route_has_good_order(job, trial)
+  proof full_route_leaves_no_room(job, trial)
+
+  @steps += 1
+  @steps_since_update += 1
+  @fruitless_steps += 1
+  var found: List<Int>? = none
+  ranked = rank(job, trial)
+  if ranked < @best {
+    if ranked.unplaced < @best.unplaced or ranked.back_at < @best.back_at {
+      @steps_since_update = 0
+    }
+
+    @best = ranked
+    @fruitless_steps = 0
+    found = trial.order()
+  }
+
+  if @moves_on_to(job, trial) { @current = trial }
   found
 }
 
@@ -89,7 +109,7 @@ pub fn Search.is_exhausted(self, job: Job) -> Bool {
 }
 
 fn Search.is_stuck(self, job: Job) -> Bool {
-  @fruitless_steps >= stuck_after * job.stops.size * job.stops.size
+  @steps_since_update >= stuck_after * job.stops.size * job.stops.size
 }
 
 // Returns a copy of the current route with up to three stretches cut out, put back and polished.

@@ -1,5 +1,5 @@
-import ./model
-import ./samples { along_a_road, rush_hour, scrambled, town, window, with_breaks }
+import ./model { score }
+import ./samples { along_a_road, rush_hour, scrambled, town, window, with_breaks, with_late_stop }
 
 // Returns the first order and each one that's found in this many slices.
 fn orders_found(job: Job, slices: Int) -> List<List<Int>> {
@@ -7,10 +7,6 @@ fn orders_found(job: Job, slices: Int) -> List<List<Int>> {
   orders.push(search.order())
   for _ in 0..slices { orders.append(search.run_slice(job)) }
   orders
-}
-
-fn score(job: Job, order: [Int]) -> (Int, Int) {
-  (job.stops.size - order.size, model.drive(job, order) else panic("the van is late"))
 }
 
 type Count = Int where 0 <= it <= 10
@@ -124,10 +120,45 @@ test "a better round renews a search's patience" {
   expect search.steps > 30 * 10 * 10
 }
 
-// These numbers are from the program as it was before it had breaks.
-test "a job with no breaks is searched just as it always was" {
+test "so does a round that only drives less" {
+  job = with_late_stop(town(1, 10, 9000))
+  var search = Search.new(job), last_find = 0
+  while not search.is_exhausted(job) {
+    if search.step(job) is not none { last_find = search.steps }
+  }
+
+  expect search.steps == last_find + 30 * 10 * 10 and search.steps_since_update > 30 * 10 * 10
+}
+
+test "a step returns the route that it tried just if that's the best so far" (seed: u32) {
+  plain = each(scrambled(seed, 6), with_late_stop(scrambled(seed, 6)))
+  job = each(plain, with_breaks(seed, plain, day: 50))
+  var search = Search.new(job), best = score(job, search.order())
+  for _ in 0..100 {
+    var twin = copy search
+    trial = twin.shaken(job)
+    tried = score(job, trial.order())
+    expect search.step(job) == if tried < best { some(copy trial.order()) } else { none }
+    if tried < best { best = tried }
+  }
+}
+
+test "vans of sixty parcels and a late window drive much less than their last updates" {
+  var sent = 0, kept = 0
+  for seed in 0..10 {
+    job = with_late_stop(town(u32(seed), 60, 30_000))
+    orders = orders_found(job, 10)
+    sent += model.driving(job, model.updates_among(job, orders).last() else [])
+    kept += model.driving(job, orders.last() else [])
+  }
+
+  expect 100 * kept <= 92 * sent
+}
+
+// These numbers are from the program as it was before it had breaks, or looked for less driving.
+test "a town with no breaks gets the updates that it always did" {
   job = town(1, 60, 1500)
-  expect orders_found(job, 20).map(order => score(job, order).1)
+  expect model.updates_among(job, orders_found(job, 20)).map(order => score(job, order).1)
     == [12354, 12104, 12116, 12294, 12282, 12224, 12214, 12170, 12075, 12075, 11971, 11971]
 
   // The next random number shows any change to a search's steps, even once it's stuck.
@@ -135,7 +166,7 @@ test "a job with no breaks is searched just as it always was" {
   for seed in 0..200 {
     small = rush_hour(u32(seed), 6, 1000)
     var search = Search.new(small)
-    while not search.is_exhausted(small) { _ = search.run_slice(small) }
+    while search.steps_since_update < 30 * 6 * 6 { _ = search.step(small) }
     draws += search.rng.below(1000)
   }
 

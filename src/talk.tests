@@ -6,6 +6,7 @@ import server/scenarios { wait, write_bytes, write_bytes_until }
 import ./client { accept, decoded, expect_whole_call, plan, replies_until_done, text_until_done }
 import ./job { Job }
 import ./main
+import ./model
 import ./protocol { Update }
 import ./samples { town }
 import ./search { Search }
@@ -44,7 +45,7 @@ fn orders_alone(job: Job) -> List<List<Int>> {
   var search = Search.new(job), orders = List<List<Int>>()
   orders.push(search.order())
   while not search.is_exhausted(job) { orders.append(search.run_slice(job)) }
-  orders
+  model.updates_among(job, orders)
 }
 
 fn updates(replies: [Reply], id: Str) -> List<Update> {

@@ -186,7 +186,12 @@ def check_call(replies, call, job, reason, check_sample=check_no_room):
         check_sample(job, update["round"])
     scores = [(len(u["round"]["unplaced"]), u["round"]["seconds"]) for u in updates]
     assert all(later < earlier for earlier, later in zip(scores, scores[1:]))
-    assert done == {**updates[-1], "type": "done", "reason": reason}
+    last, best = updates[-1]["round"], done["round"]
+    assert done == {**updates[-1], "type": "done", "reason": reason, "round": best}
+    if best != last:
+        check_round(job, best)
+        check_sample(job, best)
+        assert (len(best["unplaced"]), best["seconds"]) == scores[-1] and best["driving"] < last["driving"]
     return len(updates)
 
 
@@ -214,6 +219,17 @@ def the_largest_van_with_three_breaks():
     client = Client()
     client.send(plan("a", job, 300))
     assert check_call(client.until_done(), "a", job, "deadline", check_best_placing) > 1
+
+
+def the_largest_vans_with_a_late_window_end_with_less_driving():
+    rested = working_day(1, 36_000, 250) | {"end": LAST_SECOND}
+    rested["stops"][0] |= {"opens": 90_000, "closes": 90_000}
+    client = Client()
+    for job in (rested, rested | {"breaks": []}):
+        client.send(plan("a", job, 300))
+        *_, last, done = replies = client.until_done()
+        check_call(replies, "a", job, "deadline", check_best_placing)
+        assert done["round"]["driving"] < last["round"]["driving"]
 
 
 def accepting_in_the_middle_of_a_search():
@@ -503,6 +519,7 @@ def main():
     with running_server(STET_MEMORY="4G") as server:
         twenty_vans_sent_before_any_reply_is_read()
         the_largest_van_with_three_breaks()
+        the_largest_vans_with_a_late_window_end_with_less_driving()
         accepting_in_the_middle_of_a_search()
         deadlines_and_accepts_are_prompt_while_twenty_vans_search()
         other_deadlines_during_a_slice_change_no_round()

@@ -1,0 +1,68 @@
+// These tests ask the real main to choose among rounds, on a simulated network and clock.
+import server/scenarios { send_sigterm, write_bytes }
+import ./client { accept, expect_round, job_of, pause, plan, stop, text_until_done, with_breaks }
+import ./main
+
+with scenarios
+
+fn with_server(scenario: fn()) {
+  scenarios.run(main.main, settings: ["--listen", "127.0.0.1:8090"], scenario)
+}
+
+// The late window makes [1,2,3] and [2,1,3] equally quick.
+fn tied_job(travel: Str) -> Text {
+  job_of([stop(0, 100, 0), stop(0, 100, 0), stop(200, 200, 0)], travel)
+}
+
+test "of two equally quick rounds, a call ends with the one that drives less" {
+  job = tied_job("[[0,20,10,30],[20,0,10,10],[10,10,0,20],[30,10,20,0]]")
+  round = `{"order":[2,1,3],"times":[10,20,200],"unplaced":[],"seconds":230,"driving":60`
+  with_server(() => {
+    expect_round(job, round + "}")
+    expect_round(
+      with_breaks(job, [pause(120, 130, 30)]),
+      round + `,"breaks":[{"at":1,"begins":120}]}`,
+    )
+
+    _ = write_bytes("ann", plan("a", job, 60_000), 500ms)
+    expect text_until_done("ann", accept("a"), calls: 1).ends_with(round + "}}\n")
+  })
+}
+
+test "that round is no update, and comes in the done whatever ends the call" {
+  // The first two stops have changed places, so that the first round is the one that wanders.
+  job = tied_job("[[0,10,20,30],[10,0,10,20],[20,10,0,10],[30,20,10,0]]")
+  (request, reason): (Text?, Str) = each(
+    (accept("a"), "accepted"),
+    ("", "deadline"),
+    ("a bad line\n", "closing"),
+    (none, "closing"),  // a shutdown
+  )
+
+  with_server(() => {
+    expect write_bytes("ann", plan("a", job, 60_000), 500ms).bytes().utf8_lossy().lines() == [
+      `{"type":"update","call":"a","number":1,"round":`
+        + `{"order":[2,1,3],"times":[20,30,200],"unplaced":[],"seconds":230,"driving":80}}`,
+    ]
+
+    if request is none { send_sigterm() }
+    expect text_until_done("ann", request else "", calls: 1).lines().first()
+      == `{"type":"done","call":"a","reason":"`
+        + reason
+        + `","number":1,"round":`
+        + `{"order":[1,2,3],"times":[10,20,200],"unplaced":[],"seconds":230,"driving":60}}`
+  })
+}
+
+test "less driving isn't worth one second, or one stop" {
+  with_server(() => {
+    expect_round(
+      job_of([stop(51, 100, 0), stop(0, 100, 0)], "[[0,10,20],[19,0,10],[10,20,0]]"),
+      `{"order":[2,1],"times":[20,51],"unplaced":[],"seconds":70,"driving":59}`,
+    )
+    expect_round(
+      job_of([stop(0, 100, 0), stop(200, 200, 0)], "[[0,90,10],[90,0,90],[10,90,0]]"),
+      `{"order":[1,2],"times":[90,200],"unplaced":[],"seconds":210,"driving":190}`,
+    )
+  })
+}
