@@ -17,6 +17,9 @@ pub type Route {
   tails: List<Stretch>,          // tails[i] covers places[i..]
   timetable: Timetable? = none,  // none if the job has no breaks
   pub readonly unplaced: List<Int>,
+
+  // In choosing a slot, a move or a reversal, it counts for nothing to be back before this.
+  pub soon_enough: Int = 0,
 }
 
 // What the search keeps low. A late window often fixes when the van gets back, whatever comes
@@ -54,11 +57,13 @@ pub fn Route.new(job: Job) -> Route {
 pub fn Route.order(self) -> [Int] { @places[1..@places.size - 1] }
 
 pub fn Route.cost(self) -> Cost {
-  cost = cost_of(@tails[0])
+  cost = Cost { back_at: @tails[0].earliest_end, busy: @tails[0].busy }
   if @timetable is some(times) { Cost { ..cost, back_at: times.back_at } } else { cost }
 }
 
-fn cost_of(whole: Stretch) -> Cost { Cost { back_at: whole.earliest_end, busy: whole.busy } }
+inline fn Route.cost_of_choice(self, whole: Stretch) -> Cost {
+  Cost { back_at: max(whole.earliest_end, @soon_enough), busy: whole.busy }
+}
 
 // Works out `heads`, `tails` and `timetable` again after `places` has changed.
 fn Route.measure(edit self, job: Job) {
@@ -104,7 +109,8 @@ inline fn joined(job: Job, first: Stretch, second: Stretch) -> Stretch {
 inline fn Route.visit(self, job: Job, at: Int) -> Stretch { stretch.visiting(job, @places[at]) }
 
 // Returns the cheaper of `best` and the route that these three parts make.
-inline fn cheaper(
+inline fn Route.cheaper(
+  self,
   job: Job,
   best: Choice?,
   at: Int,
@@ -113,7 +119,7 @@ inline fn cheaper(
   tail: Stretch,
 ) -> Choice? {
   front = head.then(job, middle) else return best
-  cost = cost_of(front.then(job, tail) else return best)
+  cost = @cost_of_choice(front.then(job, tail) else return best)
   if best is some(choice) and choice.cost <= cost { best } else { Choice { at, cost } }
 }
 
@@ -175,7 +181,7 @@ inline fn Route.scan_slots(self, job: Job, stop: Int, has_breaks: Bool) -> Choic
 
     if @tails[at].latest_start < visit.earliest_end { continue }
     if has_breaks and not @keeps_breaks_with(job, at, stop) { continue }
-    best = cheaper(job, best, at, @heads[at - 1], visit, @tails[at])
+    best = @cheaper(job, best, at, @heads[at - 1], visit, @tails[at])
   }
 
   best
@@ -268,7 +274,7 @@ fn Route.move_run(edit self, job: Job, from: Int, length: Int) {
 
     head = head.then(job, @visit(job, at)) else break
     if head.earliest_end > run.latest_start { break }
-    best = cheaper(job, best, at, head, run, @tails[at + 1])
+    best = @cheaper(job, best, at, head, run, @tails[at + 1])
   }
 
   for at in reverse 1..from {
@@ -282,7 +288,7 @@ fn Route.move_run(edit self, job: Job, from: Int, length: Int) {
 
     tail = @visit(job, at).then(job, tail) else break
     if tail.latest_start < run.earliest_end { break }
-    best = cheaper(job, best, at, @heads[at - 1], run, tail)
+    best = @cheaper(job, best, at, @heads[at - 1], run, tail)
   }
 
   Choice { at: passed, cost } = @gain(best) else return
@@ -327,7 +333,7 @@ fn Route.reverse_from(edit self, job: Job, from: Int) {
     proof three_join(job, @places[..from], @places[from..at + 1].reversed(), @places[at + 1..])
 
     reversed = @visit(job, at).then(job, reversed) else break
-    best = cheaper(job, best, at, @heads[from - 1], reversed, @tails[at + 1])
+    best = @cheaper(job, best, at, @heads[from - 1], reversed, @tails[at + 1])
   }
 
   Choice { at: last, cost } = @gain(best) else return
@@ -339,7 +345,7 @@ fn Route.reverse_from(edit self, job: Job, from: Int) {
 
 // Returns the choice if it's cheaper than the route as it stands, leaving the breaks out of both.
 fn Route.gain(self, choice: Choice?) -> Choice? {
-  if choice is some(found) and found.cost < cost_of(@tails[0]) { found } else { none }
+  if choice is some(found) and found.cost < @cost_of_choice(@tails[0]) { found } else { none }
 }
 
 // Changes to an order that's cheaper without breaks, unless the breaks would undo that gain.

@@ -112,13 +112,31 @@ fn Search.is_stuck(self, job: Job) -> Bool {
   @steps_since_update >= stuck_after * job.stops.size * job.stops.size
 }
 
+fn cooling_steps(job: Job) -> Int { cooling_steps_per_stop * job.stops.size }
+
+// Short deliveries and time in hand make room for more stops, so the search usually favors them,
+// even if they take more driving. Once that stops paying, every other cooling is for less driving.
+fn Search.aims_at_driving(self, job: Job) -> Bool {
+  cycle = cooling_steps(job)
+  @steps_since_update >= cycle and (@steps / cycle) % 2 == 1
+}
+
 // Returns a copy of the current route with up to three stretches cut out, put back and polished.
 fn Search.shaken(edit self, job: Job) -> Route {
-  proved require @is_for(job)
+  proved require @is_for(job), job.stops.size > 0
   claim never panics
   claim result.is_sound(job) and result.is_full(job) and identical(@current, old @current)
 
   var trial = copy @current, touched = List<Int>()
+
+  // Changes are chosen by their costs without breaks. If a break settles when the van gets back,
+  // that would spend driving on time that the van only waits away.
+  trial.soon_enough = if not job.breaks.is_empty() and @aims_at_driving(job) {
+    @best.back_at
+  } else {
+    0
+  }
+
   for _ in 0..=@rng.below(3) {
     invariant trial.is_sound(job) and every stop in touched { stop != depot }
 
@@ -157,8 +175,14 @@ fn Search.moves_on_to(edit self, job: Job, trial: Route) -> Bool {
   }
 
   (was, now) = (@current.cost(), trial.cost())
-  loss = now.back_at - was.back_at + now.busy - was.busy
-  cycle = cooling_steps_per_stop * job.stops.size
+  extra_work = if @aims_at_driving(job) {
+    rank(job, trial).driving - rank(job, @current).driving
+  } else {
+    now.busy - was.busy
+  }
+
+  loss = now.back_at - was.back_at + extra_work
+  cycle = cooling_steps(job)
   heat = 1.0 - F64(@steps % cycle) / F64(cycle)
   F64(loss) <= heat * @rng.float() * F64(was.busy) / F64(trial.order().size + 1)
 }

@@ -1,3 +1,4 @@
+import ./job { Break, Seconds }
 import ./model { score }
 import ./samples { along_a_road, rush_hour, scrambled, town, window, with_breaks, with_late_stop }
 
@@ -153,6 +154,39 @@ test "vans of sixty parcels and a late window drive much less than their last up
   }
 
   expect 100 * kept <= 92 * sent
+}
+
+// Each pair of stops has one window, so the van serves one of each. The farther is quicker overall.
+// The search is a heuristic, and misses the nearer stop in one of the twenty pairs.
+test "where stops compete, the van ends up at the nearer ones, however long their deliveries take" {
+  stops = List.filled_by(41, i => {
+    at = Seconds(1000 * (1 + i / 2))
+    window(at, at, service: if i % 2 == 0 { 0 } else { 500 })
+  })
+
+  travel =
+    List.filled_by(42, a => List.filled_by(42, b => Seconds(Int(a != b) * (10 + 20 * (b % 2)))))
+  job = with_late_stop(Job { start: 0, stops, travel })
+  best = orders_found(job, 30).last() else []
+  expect best.size == 21 and best.count(stop => stop % 2 == 0) >= 19
+}
+
+test "a small town gets the least driving when a break settles when the van is back" {
+  for seed in 0..100 {
+    // The way home is so long that the driver has to wait for the break first.
+    plain = rush_hour(u32(seed), 5, 6000)
+    stops = plain.stops.map(stop => window(8 * stop.opens, stop.closes, stop.service))
+    var travel = copy plain.travel
+    for edit row in travel[1..] { row[0] = 20_000 }
+    job = Job {
+      start: 0,
+      stops,
+      travel,
+      breaks: [Break { opens: 9000, closes: 9000, seconds: 900 }],
+    }
+
+    expect score(job, orders_found(job, 10).last() else []) == model.optimum(job)
+  }
 }
 
 // These numbers are from the program as it was before it had breaks, or looked for less driving.
