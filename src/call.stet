@@ -2,9 +2,10 @@
 import ./job { Job }
 import ./protocol { CallId, Done, Ending, Reply, Update }
 import ./round {
-  Round, is_better, is_fit_to_send, is_good_order, is_worth_an_update, leaves_no_room,
+  Round, is_better, is_fit_to_send, is_good_order, is_worth_an_update, leaves_no_room, road_time,
   sound_rounds_have_good_orders,
 }
+import ./timing { back_at }
 
 pub type Call {
   pub readonly id: CallId,
@@ -101,9 +102,30 @@ pub fn Call.offer(edit self, order: [Int]) -> Update? {
 
 // The best of `first` and `orders`. Of those that tie, it's the earliest.
 pub spec fn best_of(job: Job, first: [Int], orders: [List<Int>]) -> [Int] {
+  claim result == first or any order in orders { order == result }
+
   last = orders.last() else return first
   earlier = best_of(job, first, orders[..orders.size - 1])
   if is_better(job, last, earlier) { last } else { earlier }
+}
+
+// What must never happen to a dispatcher, whatever was found and in whichever order.
+pub proof fn nothing_better_is_lost(job: Job, first: [Int], orders: [List<Int>], found: [Int]) {
+  require is_good_order(job, first), every order in orders { is_good_order(job, order) }
+  require found == first or any order in orders { order == found }
+
+  spec kept = best_of(job, first, orders)
+  claim kept.size >= found.size
+  claim if kept.size == found.size {
+    back_at(job, kept) is some(back)
+      and back_at(job, found) is some(other_back)
+      and back <= other_back
+      and (back < other_back or road_time(job, kept) <= road_time(job, found))
+  }
+
+  if orders.last() is some(last) and last != found {
+    nothing_better_is_lost(job, first, orders[..orders.size - 1], found)
+  }
 }
 
 // Those of `orders` that are worth an update after `best`, and after every order before them.

@@ -3,7 +3,7 @@
 part proofs/round
 
 import json { Json }
-import ./job { Job, depot }
+import ./job { Job, depot, max_stops }
 import ./timing { Tail, back_at, free_at, last_place, van_starts_in_time }
 
 pub type Round {
@@ -153,7 +153,11 @@ pub proof fn sound_rounds_do_no_harm(job: Job, round: Round) {
     i < round.breaks_taken().size or job.start + round.seconds <= pause.closes
   }
 
+  // The van is never said to drive for longer than it's out.
+  claim 0 <= round.driving <= round.seconds
+
   driven_round_fits_in_the_day(job, round.order, round.times, round.breaks_taken())
+  driving_takes_time(job, round.order, round.times, round.breaks_taken(), depot)
 }
 
 // Each delivery and each break begins in its window and is over by `until`. Each break is at one of
@@ -227,10 +231,13 @@ pub fn Round.of(job: Job, order: [Int]) -> Round? {
 pub fn driving_of(job: Job, order: [Int]) -> Int {
   proved require is_good_order(job, order)
   claim never panics
-  claim result == road_time(job, order)
+  claim result == road_time(job, order) and 0 <= result <= (max_stops + 1) << 32
 
+  proof good_order_is_short(job, order)
   var total = 0, here = depot
-  for stop in order {
+  for done, stop in order {
+    invariant 0 <= total <= done * (1 << 32) and job.has_place(here)
+
     total += job.travel[here][stop]
     here = stop
   }

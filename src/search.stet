@@ -2,8 +2,12 @@
 // alone soon get stuck, so each step first takes a few stops out and puts them back elsewhere.
 import random
 import ./job { Job, depot }
-import ./round { driving_of, is_fit_to_send }
-import ./route { Route, full_route_leaves_no_room, sound_route_has_good_order }
+import ./round { driving_of, is_better, is_fit_to_send, road_time }
+import ./route {
+  Route, full_route_leaves_no_room, sound_route_counts_its_stops, sound_route_has_good_order,
+  sound_route_knows_its_time,
+}
+import ./timing { back_at }
 
 const longest_cut = 10
 const most_random_slots = 4
@@ -36,9 +40,21 @@ data Rank is Ordered { unplaced: Int, back_at: Int, driving: Int }
 fn rank(job: Job, route: Route) -> Rank {
   proved require route.is_sound(job)
   claim never panics
+  claim result.unplaced == job.stops.size - route.order().size
+  claim back_at(job, route.order()) == result.back_at
+  claim result.driving == road_time(job, route.order())
 
+  proof sound_route_has_good_order(job, route)
+  proof sound_route_knows_its_time(job, route)
+  proof sound_route_counts_its_stops(job, route)
   driving = driving_of(job, route.order())
   Rank { unplaced: route.unplaced.size, back_at: route.cost().back_at, driving }
+}
+
+// So the search and the call agree on which of two rounds is better.
+pub proof fn ranks_are_right(job: Job, route: Route, other: Route) {
+  require route.is_sound(job), other.is_sound(job)
+  claim (rank(job, route) < rank(job, other)) == is_better(job, route.order(), other.order())
 }
 
 pub spec fn Search.is_for(self, job: Job) -> Bool { @current.is_sound(job) }

@@ -77,6 +77,26 @@ pub proof fn sound_route_has_good_order(job: Job, route: Route) {
   span_agrees_with_driving(job, order)
 }
 
+pub proof fn sound_route_knows_its_time(job: Job, route: Route) {
+  require route.is_sound(job)
+  claim back_at(job, route.order()) == route.cost().back_at
+
+  order = route.order()
+  prove route.places[0..] == [depot] + order + [depot]
+  span_agrees_with_driving(job, order)
+}
+
+pub proof fn sound_route_counts_its_stops(job: Job, route: Route) {
+  require route.is_sound(job)
+  claim route.order().size + route.unplaced.size == job.stops.size
+
+  numbers_are_listed_once(job.stops.size)
+  prove is_permutation(
+    route.places + route.unplaced,
+    [depot, depot] + range_list(1, job.stops.size + 1),
+  )
+}
+
 proof fn splits(job: Job, places: [Int], at: Int) {
   require 0 < at < places.size
   claim span(job, places) == join(job, span(job, places[..at]), span(job, places[at..]))

@@ -105,7 +105,7 @@ pub proof fn span_agrees_with_driving(job: Job, order: [Int]) {
   require every stop in order { stop != depot }
   claim if back_at(job, order) is not none { can_visit(job, [depot] + order + [depot]) }
   claim if job.breaks.is_empty() and can_visit(job, [depot] + order + [depot]) {
-    back_at(job, order) is not none
+    back_at(job, order) == span(job, [depot] + order + [depot]).earliest_end
   }
 
   span_agrees_with_free_at(job, order, 0)
