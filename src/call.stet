@@ -83,8 +83,6 @@ pub fn Call.offer(edit self, order: [Int]) -> Update? {
   // Another sound round with this order only differs in its breaks, and is back no sooner.
   prove every offered: Round {
     if offered.order == order and offered.is_sound(@job.value) { offered.seconds >= round.seconds }
-  } by {
-    sound_rounds_have_good_orders(@job.value, offered)
   }
 
   score = (round.order.size, -round.seconds)

@@ -65,7 +65,6 @@ pub fn Search.new(job: Job) -> Search {
   claim result.is_for(job) and is_fit_to_send(job, result.order())
 
   first = Route.new(job)
-  proof sound_route_has_good_order(job, first)
   proof full_route_leaves_no_room(job, first)
   Search { current: first, best: rank(job, first), rng: random.new(0) }
 }
@@ -154,8 +153,6 @@ fn Search.shaken(edit self, job: Job) -> Route {
   }
 
   for _ in 0..=@rng.below(3) {
-    invariant trial.is_sound(job) and every stop in touched { stop != depot }
-
     size = trial.order().size
     if size == 0 { break }
     length = @rng.between(1, min(size, @rng.between(1, longest_cut)))

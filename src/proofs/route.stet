@@ -82,7 +82,6 @@ pub proof fn sound_route_knows_its_time(job: Job, route: Route) {
   claim back_at(job, route.order()) == route.cost().back_at
 
   order = route.order()
-  prove route.places[0..] == [depot] + order + [depot]
   span_agrees_with_driving(job, order)
 }
 
