@@ -50,6 +50,8 @@
 - The same job always gets the same rounds in the same order. More time only gets further.
 - A round that drives less but gets the van back no sooner isn't an update. The `done` has it, with
   the last update's `number`.
+- A round counts as found once its slice of search is back, so a slice that's still under way when
+  its call ends adds nothing.
 - Where placings of the breaks tie, each break is put off for as long as it can be, or left out.
 - Each break that's left out is judged by its own `closes`. It needn't be over by `end`, or before
   the next one's window closes.
