@@ -1,3 +1,4 @@
+import ./model
 import ./protocol { Update }
 import ./samples { town, with_late_stop }
 
@@ -130,19 +131,27 @@ test "a slice that outlives its call leaves no trace, even on a new call of the 
 type Van = a | b | c
 type Step = plan(Van, deadline_ms: u8) | accept(Van) | start_slices | finish_slice | pass(ms: u8)
 
-// What the dispatcher knows of an open call, from its messages alone.
-data Heard { deadline: MonotonicTime, latest: Update? = none }
+// What the dispatcher knows of an open call, from its messages alone, and the orders found for it.
+data Heard {
+  job: Job,
+  deadline: MonotonicTime,
+  latest: Update? = none,
+  found: List<List<Int>> = [],
+}
 
 fn hear(edit heard: Map<Text, Heard>, reply: Reply, now: MonotonicTime) {
   match reply {
     :update(update) => {
       edit known = heard.get(update.call) else panic("an update for a call that isn't open")
       expect update.number == (known.latest?.number else 0) + 1
+      if update.number == 1 { known.found.push(update.round.order) }
       known.latest = update
     }
     :done(done) => {
       known = heard.swap_remove(done.call) else panic("a call ended twice")
-      expect done.round == known.latest?.round
+      latest = known.latest else panic("a call ended with no update")
+      model.expect_last_word(known.job, done.round, latest.round)
+      expect done.round.order == known.found.sorted_by(order => model.score(known.job, order))[0]
       expect done.reason != :deadline or known.deadline <= now
     }
     :refused(refused) => expect heard.has(refused.call) == (refused.reason == :call_in_use)
@@ -150,18 +159,27 @@ fn hear(edit heard: Map<Text, Heard>, reply: Reply, now: MonotonicTime) {
   }
 }
 
-test "every call ends once, when it should, with the last round sent" (steps: List<Step>) {
+test "every call ends once, when it should, with the best round found" (steps: List<Step>) {
+  play(steps)
+}
+
+test "so does one whose best round drives less than its only update" {
+  play(List.filled(257, Step.pass(0)) + [:plan(:a, 1), :start_slices, :finish_slice])
+}
+
+fn play(steps: [Step]) {
   var desk = Desk.new(), heard = Map<Text, Heard>(), now = Clock.monotonic()
   var running = Deque<Slice>()
   for i, step in steps {
     match step {
       :plan(van, deadline_ms) => {
+        job = town(u32(i), 5, 900, 2)
         is_new = not heard.has(van.name)
         if is_new {
-          heard[van.name] = Heard { deadline: now + Duration.from_ms(deadline_ms) }
+          heard[van.name] = Heard { job, deadline: now + Duration.from_ms(deadline_ms) }
         }
 
-        reply = desk.plan(Plan { call: van.name, deadline_ms, job: town(u32(i), 5, 900, 2) }, now)
+        reply = desk.plan(Plan { call: van.name, deadline_ms, job }, now)
         expect (reply is :update(_)) == is_new
         hear(edit heard, reply, now)
       }
@@ -171,7 +189,18 @@ test "every call ends once, when it should, with the last round sent" (steps: Li
       }
       :start_slices => for id in desk.next_to_search(2) { running.push_back(desk.next_slice(id)) }
       :finish_slice => if running.pop_front() is some(slice) {
-        for reply in desk.record(slice.run()) { hear(edit heard, reply, now) }
+        progress = slice.run()
+        is_awaited = desk.open.any(open => {
+          open.call.id == slice.id
+            and open.call.job == slice.job
+            and open.search.steps == slice.search.steps
+        })
+
+        if is_awaited and edit heard.get(slice.id) is some(known) {
+          known.found.extend(progress.found)
+        }
+
+        for reply in desk.record(progress) { hear(edit heard, reply, now) }
       }
       :pass(ms) => now += Duration.from_ms(ms)
     }
