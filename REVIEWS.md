@@ -66,3 +66,85 @@ README.md or NOTES.md allows each of these, and each could hurt a dispatcher.
 Two gaps that the owner has already accepted are as README.md describes them. With half of the legs
 closed, 132 of 500 small jobs served fewer stops than they could. At 2 Mbit/s, twenty vans of 500
 stops were done 1.4 to 2.7 s late.
+
+## 2027-01-07, second review, at d8d2d5b
+
+One bug, which needs a crowded server and callers at more than one address. No round that I checked
+broke a rule. The code is the same as at the first review, so its findings still stand.
+
+### What I tried
+- Callers at different addresses, a newcomer at a full server whose calls had been quiet for 8 s,
+  and up to 200 dispatchers who each sent twenty vans of 500 stops at once. Beside those, a small
+  call's deadline or accept was never 10 ms late.
+- 2,000 working days of 11 to 17 stops, half with breaks, against an exact solver. In 500 ms, 1,980
+  got the most stops and the least time, and two lost a stop. Moving 200 of them to the Unix epoch,
+  or to the largest times, changed no order. 20,000 small jobs on a grid, full of ties, got the best
+  round, driving included.
+- 576 jobs of 20 to 150 stops, each built around a round that serves them all and is back just at
+  `end`. Within 1.5 s, 565 were served in full, and the others lost 1 to 7 stops.
+- An improving van beside stuck ones, on one core and on four. 7,640 large plans on one connection,
+  which stayed under 20 MB. 24 odd lines of up to 4 MiB, such as a huge number, name or list.
+- Readers as slow as 4 KB/s, a line that's cut short, a bad or long line with 30 plans behind it,
+  and replies sent back as requests. A shutdown in the middle of a line, or after a hang-up. Every
+  call got its `done`, unless its client read nothing until the shutdown was over.
+
+In two of three runs with 200 dispatchers, one to three of them stalled for two minutes in sending.
+In the third, I saw that the kernel was short of memory for sockets, so I don't count it.
+
+### Bug: dispatchers who share an address get a fraction of the others' search
+**Input.** On four cores, twenty dispatchers have a connection each. Ten come from one address, as
+from behind an office's router, and ten have an address each. I bound them to different loopback
+addresses. At the same moment, each sends four plans of this job, and reads replies as they come.
+
+    r = random.Random(1)
+    at = [(r.randrange(900), r.randrange(900)) for _ in range(501)]
+    job = {
+        "start": 0,
+        "end": 28800,
+        "stops": [{"opens": 0, "closes": 28800, "service": 30}] * 500,
+        "travel": [[round(math.dist(a, b)) for b in at] for a in at],
+    }
+
+**Right answer.** All twenty get about equally far. NOTES.md says that "Connections take equal turns,
+whatever they send", and README.md says so too. Neither mentions addresses. An owner might want each
+address to get an equal share, but then it's those two pages that are wrong.
+
+**What it did.** The office took about seven times as long to reach the same update, in three runs
+of three. With a deadline of 5 s, its typical van left 35 stops unplaced, and the others' left 23.
+
+| Who | Seconds to update 61, with a deadline of 90 s | Median stops served, with one of 5 s |
+|-|-|-|
+| The ten in the office | 23 to 28 | 465 |
+| The ten with their own addresses | 3.3 to 3.9 | 477 |
+| All twenty, if they share one address or have one each | 4.3 to 6.1 | 475 |
+
+It shows with three of each too, at 3.2 s against 1.5 s. With nineteen in the office and one outside,
+they took 6 to 10 s, and she took 0.8 s.
+
+### For the owner to decide
+README.md or NOTES.md allows each of these, and each could hurt a dispatcher.
+
+1. **A dozen parcels for each address can lose a whole address.** This job has six addresses and 72
+   stops. With a deadline of a minute it serves 48, where the addresses in the order 4, 5, 2, 1, 6
+   would serve 60. With 1, 3, 6 or 9 in place of the 12, it does serve five addresses.
+
+       at = [(2, 6), (1, 3), (4, 0), (5, 6), (1, 1), (6, 0), (4, 6)]
+       hours = [None, (3, 7), (2, 3), (1, 2), (0, 2), (0, 2), (1, 5)]
+       places = [0] + [a for a in range(1, 7) for _ in range(12)]
+       job = {
+           "start": 0,
+           "stops": [{"opens": 3600 * hours[a][0], "closes": 3600 * hours[a][1]} for a in places[1:]],
+           "travel": [[600 * (abs(at[a][0] - at[b][0]) + abs(at[a][1] - at[b][1])) for b in places]
+                      for a in places],
+       }
+
+   Of 1,500 such jobs with four to six addresses, all got the most stops and the least time with one
+   parcel each. With twelve each, 120 fell short when fifty at a time had 500 ms. Given a minute
+   between them, two of those still lost an address, and 32 were back 10 minutes to 2 hours later
+   than they could be. README.md doesn't advise making one stop of an address's parcels.
+2. **In a rush, a deadline of 3 s can mean a wait of 11 s, for just the first round.** Each dispatcher
+   sends twenty vans of the bug's job at the same moment, with deadlines of 3000 ms. One alone has
+   all of her rounds after 3.2 s, with 477 stops each. Twenty dispatchers wait 7 s, and 120 of their
+   400 calls end with the first round, of 445 stops. Forty wait 11 s, and 509 of 800 do. NOTES.md
+   counts a deadline from when its request is taken up, and puts requests before searching. But
+   rule 7 reads as if other dispatchers couldn't make her wait.
