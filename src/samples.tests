@@ -1,6 +1,6 @@
 // Jobs for the tests.
 import random
-import ./job { Break, Job, Seconds, Stop }
+import ./job { Break, Job, Seconds, Stop, depot }
 
 pub fn window(opens: Seconds, closes: Seconds, service: Seconds = 0) -> Stop {
   Stop { opens, closes, service }
@@ -69,6 +69,21 @@ pub fn rush_hour(seed: u32, count: Size, width: Size) -> Job {
     opens = rng.below(100 * count)
     window(Seconds(opens), Seconds(opens + width), service: 30)
   })
+
+  Job { start: 0, stops, travel }
+}
+
+// Each village is an hour from the depot and two from the other. It's given as its number of stops,
+// and when their windows close.
+pub fn two_villages(first: (Size, Seconds), second: (Size, Seconds)) -> Job {
+  stops = List.filled(first.0, window(0, first.1, 60))
+    + List.filled(second.0, window(0, second.1, 60))
+  villages = [0] + List.filled(first.0, 1) + List.filled(second.0, 2)
+  travel = List.filled_by(villages.size, a => List.filled_by(villages.size, b => {
+    if a == b { return Seconds(0) }
+    if a == depot or b == depot { return 3600 }
+    if villages[a] == villages[b] { 30 } else { 7200 }
+  }))
 
   Job { start: 0, stops, travel }
 }

@@ -1,0 +1,43 @@
+// These tests are of days whose stops come in clusters, where a better round needs many stops to
+// change at once.
+import ./job { Break, Job }
+import ./model { score }
+import ./round { Round, TakenBreak }
+import ./samples { two_villages }
+import ./search { Search }
+
+// A slice takes a few milliseconds, so these searches are far shorter than a dispatcher's.
+fn best_order(job: Job, slices: Int) -> List<Int> {
+  var search = Search.new(job), best = copy search.order()
+  for _ in 0..slices {
+    if search.run_slice(job).last() is some(order) { best = order }
+  }
+
+  best
+}
+
+fn best_round(job: Job, slices: Int) -> Round {
+  round = Round.of(job, best_order(job, slices)) else panic("the van is late")
+  model.expect_drivable(job, round)
+  round
+}
+
+fn numbers(first: Int, count: Size) -> List<Int> { List.filled_by(count, i => first + i) }
+
+test "a van serves the larger of two distant villages, whichever is listed first" {
+  small = each(31, 28, 40, 60)
+  (job, left_out) = each(
+    (two_villages((small, 9000), (80, 10_800)), numbers(1, small)),
+    (two_villages((80, 10_800), (small, 9000)), numbers(81, small)),
+  )
+
+  round = best_round(job, 30)
+  expect round.unplaced == left_out and round.seconds == 14_370 and round.driving == 9570
+}
+
+test "so does one whose driver needs a break" {
+  breaks = [Break { opens: 10_000, closes: 12_000, seconds: 1800 }]
+  round = best_round(Job { ..two_villages((31, 9000), (80, 10_800)), breaks }, 60)
+  expect round.unplaced == numbers(1, 31) and round.seconds == 16_170 and round.driving == 9570
+  expect (round.breaks else []) == [TakenBreak { at: round.order[79], begins: 10_770 }]
+}
