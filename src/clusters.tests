@@ -3,7 +3,7 @@
 import ./job { Break, Job }
 import ./model { score }
 import ./round { Round, TakenBreak }
-import ./samples { two_villages }
+import ./samples { countryside, only, two_villages, with_breaks }
 import ./search { Search }
 
 // A slice takes a few milliseconds, so these searches are far shorter than a dispatcher's.
@@ -40,4 +40,16 @@ test "so does one whose driver needs a break" {
   round = best_round(Job { ..two_villages((31, 9000), (80, 10_800)), breaks }, 60)
   expect round.unplaced == numbers(1, 31) and round.seconds == 16_170 and round.driving == 9570
   expect (round.breaks else []) == [TakenBreak { at: round.order[79], begins: 10_770 }]
+}
+
+// A round for one village is also a round for the whole day, so the other stops can only help.
+test "a day gets about as many stops as the best of its villages would by itself" {
+  set_time_limit(120s)
+  seed = u32(each(0..12))
+  (plain, villages) = countryside(seed)
+  job = if seed % 3 == 0 { with_breaks(seed, plain, day: 10_000) } else { plain }
+  served = best_round(job, 120).order.size
+  for village in villages {
+    expect 100 * served >= 95 * best_order(only(job, village), 10).size
+  }
 }

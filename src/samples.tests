@@ -34,7 +34,10 @@ pub fn scrambled(seed: u32, count: Size) -> Job {
 
 // The travel times between places on a grid of streets.
 fn streets(places: Size, edit rng: random.Rng) -> List<List<Seconds>> {
-  corners = List.filled_by(places, _ => (rng.below(600), rng.below(600)))
+  times_between(List.filled_by(places, _ => (rng.below(600), rng.below(600))))
+}
+
+fn times_between(corners: [(Int, Int)]) -> List<List<Seconds>> {
   corners.map(a => corners.map(b => Seconds((a.0 - b.0).abs() + (a.1 - b.1).abs())))
 }
 
@@ -86,6 +89,33 @@ pub fn two_villages(first: (Size, Seconds), second: (Size, Seconds)) -> Job {
   }))
 
   Job { start: 0, stops, travel }
+}
+
+// Two to four villages on a map, too far apart for a van to do justice to all. They differ in size
+// and in their hours, and one may be around the depot. Returns the job and each village's stops.
+pub fn countryside(seed: u32) -> (Job, List<List<Int>>) {
+  var rng = random.new(seed), centers: List<(Int, Int)> = [(3600, 0), (-3600, 0), (0, 3600), (0, 0)]
+  rng.shuffle(edit centers)
+  var corners: List<(Int, Int)> = [(0, 0)], stops = List<Stop>(), villages = List<List<Int>>()
+  for (x, y) in centers[..rng.between(2, 4)] {
+    (count, side) = (rng.between(15, 80), rng.between(100, 500))
+    closes = Seconds(x.abs() + y.abs() + 3600 + 50 * count + rng.below(900))
+    opens = if (x, y) == (0, 0) { Seconds(3600) } else { Seconds(0) }
+    villages.push(List.filled_by(count, i => stops.size + 1 + i))
+    for _ in 0..count {
+      corners.push((x + rng.below(side), y + rng.below(side)))
+      stops.push(window(opens, closes, service: 60))
+    }
+  }
+
+  (Job { start: 0, stops, travel: times_between(corners) }, villages)
+}
+
+// The same day with just these stops.
+pub fn only(job: Job, stops: [Int]) -> Job {
+  places = [depot] + stops
+  travel = places.map(a => places.map(b => job.travel[a][b]))
+  Job { ..job, stops: stops.map(stop => job.stop(stop)), travel }
 }
 
 // Makes the last stop's window so late that it settles when the van gets back.
