@@ -404,6 +404,18 @@ pub fn Route.try_any_slot(edit self, job: Job, edit rng: random.Rng) {
   @measure(job)
 }
 
+// Fills the route with the stops that are nearest to `center` first.
+pub fn Route.fill_around(edit self, job: Job, center: Int) {
+  proved require @is_sound(job), job.has_stop(center)
+  claim never panics
+  claim @is_sound(job) and @is_full(job)
+
+  distances = job.travel[center]
+  prove every stop in @unplaced { job.has_stop(stop) }
+  @unplaced = @unplaced.sorted_by(stop => distances[stop])
+  @fill(job)
+}
+
 // Fills the route in a random order, or else roughly with the cheapest stops first. The first finds
 // room for awkward stops, and the second serves more of them when they can't all fit.
 pub fn Route.refill(edit self, job: Job, edit rng: random.Rng) {

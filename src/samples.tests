@@ -79,8 +79,8 @@ pub fn rush_hour(seed: u32, count: Size, width: Size) -> Job {
 // Each village is an hour from the depot and two from the other. It's given as its number of stops,
 // and when their windows close.
 pub fn two_villages(first: (Size, Seconds), second: (Size, Seconds)) -> Job {
-  stops = List.filled(first.0, window(0, first.1, 60))
-    + List.filled(second.0, window(0, second.1, 60))
+  stops =
+    List.filled(first.0, window(0, first.1, 60)) + List.filled(second.0, window(0, second.1, 60))
   villages = [0] + List.filled(first.0, 1) + List.filled(second.0, 2)
   travel = List.filled_by(villages.size, a => List.filled_by(villages.size, b => {
     if a == b { return Seconds(0) }

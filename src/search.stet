@@ -1,15 +1,16 @@
-// Looks for better and better routes for one job, a slice of work at a time. Moves and reversals
-// alone soon get stuck, so each step first takes a few stops out and puts them back elsewhere.
+// Looks for better and better routes for one job, a slice of work at a time. Most steps shake the
+// current route, and a share of the work goes to scouting other districts.
 import random
-import ./job { Job, depot }
+import ./job { Job }
 import ./round { driving_of, is_better, is_fit_to_send, road_time }
 import ./route {
   Route, full_route_leaves_no_room, sound_route_counts_its_stops, sound_route_has_good_order,
   sound_route_knows_its_time,
 }
+import ./scout { Scout }
+import ./shake { shake }
 import ./timing { back_at }
 
-const longest_cut = 10
 const most_random_slots = 4
 const cooling_steps_per_stop = 30
 
@@ -25,9 +26,27 @@ const slice_effort = 400_000
 // A step takes about this many times as long if the job has breaks.
 const slowdown_with_breaks = 3
 
+// Small shakes get this many times the effort of scouting, which gains nothing in an even town.
+const small_shakes_share = 10
+
+// A scout's patience starts at this many steps, and grows by one for each so many of the search's.
+const scout_patience = 20
+const steps_per_scout_patience = 256
+
+type Tactic = small_shake | scouting
+
+// The work that has gone into each tactic.
+data Effort { small_shakes: Size = 0, scouting: Size = 0 }
+
+// A route to consider. `refilled` is how many stops were taken out of it, if that's more than a
+// few.
+data Trial { route: Route, refilled: Size = 0 }
+
 pub type Search {
   current: Route,  // where the next step starts, which may be worse than the best so far
+  scout: Scout? = none,
   best: Rank,
+  effort: Effort = Effort {},
   rng: random.Rng,
   pub readonly steps: Size = 0,
   steps_since_update: Size = 0,  // since it last served more stops or got the van back sooner
@@ -57,7 +76,9 @@ pub proof fn ranks_are_right(job: Job, route: Route, other: Route) {
   claim (rank(job, route) < rank(job, other)) == is_better(job, route.order(), other.order())
 }
 
-pub spec fn Search.is_for(self, job: Job) -> Bool { @current.is_sound(job) }
+pub spec fn Search.is_for(self, job: Job) -> Bool {
+  @current.is_sound(job) and if @scout is some(scout) { scout.is_for(job) }
+}
 
 // The seed is fixed, so a job always gets the same rounds in the same order.
 pub fn Search.new(job: Job) -> Search {
@@ -78,14 +99,16 @@ pub fn Search.run_slice(edit self, job: Job) -> List<List<Int>> {
   claim @is_for(job) and every order in result { is_fit_to_send(job, order) }
 
   slowdown = if job.breaks.is_empty() { 1 } else { slowdown_with_breaks }
-  var found = List<List<Int>>(), effort = 0
-  while effort < slice_effort and not @is_exhausted(job) {
-    effort += slowdown * (@current.order().size + 10) * (@current.unplaced.size + 40)
+  limit = @effort.total() + slice_effort / slowdown
+  var found = List<List<Int>>()
+  while @effort.total() < limit and not @is_exhausted(job) {
     if @step(job) is some(order) { found.push(order) }
   }
 
   found
 }
+
+inline fn Effort.total(self) -> Int { @small_shakes + @scouting }
 
 // Tries one more route, and returns its order if it's the best so far.
 fn Search.step(edit self, job: Job) -> List<Int>? {
@@ -93,7 +116,13 @@ fn Search.step(edit self, job: Job) -> List<Int>? {
   claim never panics except [Search.step]
   claim @is_for(job) and if result is some(order) { is_fit_to_send(job, order) }
 
-  trial = @shaken(job)
+  tactic = @next_tactic()
+  Trial { route: trial, refilled } = @trial(job, tactic)
+  effort = (trial.order().size + 10) * (trial.unplaced.size + 40 + 3 * refilled)
+  match tactic {
+    :small_shake => @effort.small_shakes += effort
+    :scouting => @effort.scouting += effort
+  }
 
   // These turn what's known of a route into what's promised of its order.
   proof sound_route_has_good_order(job, trial)
@@ -136,44 +165,69 @@ fn Search.aims_at_driving(self, job: Job) -> Bool {
   @steps_since_update >= cycle and (@steps / cycle) % 2 == 1
 }
 
-// Returns a copy of the current route with up to three stretches cut out, put back and polished.
-fn Search.shaken(edit self, job: Job) -> Route {
+// There's no other district to look for once every stop is served.
+fn Search.next_tactic(self) -> Tactic {
+  share = @effort.small_shakes / small_shakes_share
+  if @effort.scouting < share and not @current.unplaced.is_empty() {
+    :scouting
+  } else {
+    :small_shake
+  }
+}
+
+fn Search.trial(edit self, job: Job, tactic: Tactic) -> Trial {
+  proved require @is_for(job), job.stops.size > 0, tactic == @next_tactic()
+  claim never panics
+  claim result.route.is_sound(job) and result.route.is_full(job) and @is_for(job)
+
+  match tactic {
+    :small_shake => @shaken(job)
+    :scouting => @scouted(job)
+  }
+}
+
+fn Search.shaken(edit self, job: Job) -> Trial {
   proved require @is_for(job), job.stops.size > 0
   claim never panics
-  claim result.is_sound(job) and result.is_full(job) and identical(@current, old @current)
+  claim result.route.is_sound(job) and result.route.is_full(job) and @is_for(job)
 
-  var trial = copy @current, touched = List<Int>()
+  var route = copy @current
 
   // Changes are chosen by their costs without breaks. If a break settles when the van gets back,
   // that would spend driving on time that the van only waits away.
-  trial.soon_enough = if not job.breaks.is_empty() and @aims_at_driving(job) {
+  route.soon_enough = if not job.breaks.is_empty() and @aims_at_driving(job) {
     @best.back_at
   } else {
     0
   }
 
-  for _ in 0..=@rng.below(3) {
-    size = trial.order().size
-    if size == 0 { break }
-    length = @rng.between(1, min(size, @rng.between(1, longest_cut)))
-    from = @rng.between(0, size - length)
-    touched.push(trial.order()[from])
-    trial.take_out(job, from, length)
-  }
-
   // A refill puts each stop in its cheapest slot, and some rounds can't be reached that way. Trying
   // other slots mostly wastes the step, so it's the last resort. A slot's cost leaves the breaks
   // out, so with those it can take several stops that are out of their cheapest slots.
+  var random_slots = 0
   if @is_stuck(job) {
-    tries = if job.breaks.is_empty() { 1 } else { @rng.between(1, most_random_slots) }
-    for _ in 0..tries { trial.try_any_slot(job, edit @rng) }
+    random_slots = if job.breaks.is_empty() { 1 } else { @rng.between(1, most_random_slots) }
   }
 
-  trial.refill(job, edit @rng)
-  for stop in touched { trial.improve_around(job, stop) }
+  shake(job, edit route, random_slots, edit @rng)
+  Trial { route }
+}
 
-  trial.fill(job)
-  trial
+// Returns the scout's route after one more step, or a new scout's. Later scouts are more patient,
+// so that more time can tell apart districts that are nearly as good as each other.
+fn Search.scouted(edit self, job: Job) -> Trial {
+  proved require @is_for(job), not @current.unplaced.is_empty()
+  claim never panics
+  claim result.route.is_sound(job) and result.route.is_full(job) and @is_for(job)
+
+  if edit @scout is some(scout) and not scout.has_given_up() {
+    scout.step(job, edit @rng)
+    return Trial { route: scout.route }
+  }
+
+  scout = Scout.new(job, @current, scout_patience + @steps / steps_per_scout_patience, edit @rng)
+  @scout = scout
+  Trial { route: scout.route, refilled: scout.route.order().size }
 }
 
 // Simulated annealing: a trial may be worse by up to the time that an average stop takes. That
@@ -181,7 +235,7 @@ fn Search.shaken(edit self, job: Job) -> Route {
 fn Search.moves_on_to(edit self, job: Job, trial: Route) -> Bool {
   proved require @is_for(job), trial.is_sound(job), job.stops.size > 0
   claim never panics
-  claim identical(@current, old @current)
+  claim identical(@current, old @current) and identical(@scout, old @scout)
 
   if trial.unplaced.size != @current.unplaced.size {
     return trial.unplaced.size < @current.unplaced.size

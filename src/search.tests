@@ -137,7 +137,7 @@ test "a step returns the route that it tried just if that's the best so far" (se
   var search = Search.new(job), best = score(job, search.order())
   for _ in 0..100 {
     var twin = copy search
-    trial = twin.shaken(job)
+    trial = twin.trial(job, search.next_tactic()).route
     tried = score(job, trial.order())
     expect search.step(job) == if tried < best { some(copy trial.order()) } else { none }
     if tried < best { best = tried }
@@ -189,20 +189,20 @@ test "a small town gets the least driving when a break settles when the van is b
   }
 }
 
-// These numbers are from the program as it was before it had breaks, or looked for less driving.
-test "a town with no breaks gets the updates that it always did" {
-  job = town(1, 60, 1500)
-  expect model.updates_among(job, orders_found(job, 20)).map(order => score(job, order).1)
-    == [12354, 12104, 12116, 12294, 12282, 12224, 12214, 12170, 12075, 12075, 11971, 11971]
-
-  // The next random number shows any change to a search's steps, even once it's stuck.
-  var draws = 0
-  for seed in 0..200 {
-    small = rush_hour(u32(seed), 6, 1000)
-    var search = Search.new(small)
-    while search.steps_since_update < 30 * 6 * 6 { _ = search.step(small) }
-    draws += search.rng.below(1000)
+// A search that made nothing but small shakes served 1,316 stops, with 98,504 seconds of driving.
+// Any change to a search moves one van's figures by a few percent either way, so these are totals.
+test "the search's other tactics cost busy vans few stops, and little driving" {
+  set_time_limit(120s)
+  var served = 0, driven = 0
+  for width in [900, 3000, 9000] {
+    for seed in 0..8 {
+      plain = town(u32(seed), 120, width, squeeze: 3)
+      job = if seed % 2 == 0 { plain } else { with_breaks(u32(seed), plain, day: 6000) }
+      best = orders_found(job, 60).last() else []
+      served += best.size
+      driven += model.driving(job, best)
+    }
   }
 
-  expect draws == 107920
+  expect 100 * served >= 98 * 1316 and 100 * driven <= 102 * 98_504
 }
