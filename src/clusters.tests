@@ -3,7 +3,7 @@
 import ./job { Break, Job }
 import ./model { score }
 import ./round { Round, TakenBreak }
-import ./samples { countryside, only, two_villages, with_breaks }
+import ./samples { addresses, countryside, only, two_villages, window, with_breaks }
 import ./search { Search }
 
 // A slice takes a few milliseconds, so these searches are far shorter than a dispatcher's.
@@ -52,4 +52,43 @@ test "a day gets about as many stops as the best of its villages would by itself
   for village in villages {
     expect 100 * served >= 95 * best_order(only(job, village), 10).size
   }
+}
+
+const six_addresses = Job {
+  start: 0,
+  stops: [
+    window(10_800, 25_200),
+    window(7200, 10_800),
+    window(3600, 7200),
+    window(0, 7200),
+    window(0, 7200),
+    window(3600, 18_000),
+  ],
+  travel: [
+    [0, 2400, 4800, 1800, 3600, 6000, 1200],
+    [2400, 0, 3600, 4200, 1200, 4800, 3600],
+    [4800, 3600, 0, 4200, 2400, 1200, 3600],
+    [1800, 4200, 4200, 0, 5400, 4200, 600],
+    [3600, 1200, 2400, 5400, 0, 3600, 4800],
+    [6000, 4800, 1200, 4200, 3600, 0, 4800],
+    [1200, 3600, 3600, 600, 4800, 4800, 0],
+  ],
+}
+
+// Each address's number, once for each of its parcels.
+fn parcels(addresses: Size, each_has: Size) -> List<Int> {
+  numbers(1, addresses).flat_map(address => List.filled(each_has, address))
+}
+
+test "a van serves five of six addresses, however many parcels each has" {
+  count = each(1, 12, 20)
+  round = best_round(only(six_addresses, parcels(6, count)), 60)
+  expect round.unplaced == numbers(2 * count + 1, count)
+  expect round.seconds == 16_800 and round.driving == 16_800
+}
+
+test "a van that can serve ten addresses does so with a dozen parcels for each" {
+  job = addresses(12, 10)
+  expect best_round(job, 5).unplaced == []
+  expect best_round(only(job, parcels(10, 12)), 150).unplaced == []
 }

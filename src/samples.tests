@@ -111,7 +111,20 @@ pub fn countryside(seed: u32) -> (Job, List<List<Int>>) {
   (Job { start: 0, stops, travel: times_between(corners) }, villages)
 }
 
-// The same day with just these stops.
+// Addresses that are whole blocks apart, with windows of whole hours, and deliveries that take no
+// time.
+pub fn addresses(seed: u32, count: Size) -> Job {
+  var rng = random.new(seed)
+  corners = List.filled_by(count + 1, _ => (600 * rng.below(7), 600 * rng.below(7)))
+  stops = List.filled_by(count, _ => {
+    opens = 3600 * rng.below(4)
+    window(Seconds(opens), Seconds(opens + 3600 * rng.between(1, 4)))
+  })
+
+  Job { start: 0, stops, travel: times_between(corners) }
+}
+
+// The same day with just these stops. One that's listed again is another parcel for its address.
 pub fn only(job: Job, stops: [Int]) -> Job {
   places = [depot] + stops
   travel = places.map(a => places.map(b => job.travel[a][b]))
