@@ -1,5 +1,6 @@
 // These tests are of days whose stops come in clusters, where a better round needs many stops to
 // change at once.
+import random
 import ./job { Break, Job }
 import ./model { score }
 import ./round { Round, TakenBreak }
@@ -91,4 +92,19 @@ test "a van that can serve ten addresses does so with a dozen parcels for each" 
   job = addresses(12, 10)
   expect best_round(job, 5).unplaced == []
   expect best_round(only(job, parcels(10, 12)), 150).unplaced == []
+}
+
+// Such parcels add no time, so each round for the addresses is also one for all of their parcels.
+test "more parcels for each address cost neither an address nor a second" {
+  set_time_limit(120s)
+  seed = u32(each(0..16))
+  var rng = random.new(seed)
+  plain = addresses(seed, rng.between(6, 10))
+  job = if seed % 4 == 3 { with_breaks(seed, plain, day: 20_000) } else { plain }
+  count = rng.between(11, 20)
+  var stops = parcels(job.stops.size, count)
+  if seed % 2 == 0 { rng.shuffle(edit stops) }
+
+  (one, many) = (best_round(job, 5), best_round(only(job, stops), 150))
+  expect (many.unplaced.size, many.seconds) <= (count * one.unplaced.size, one.seconds)
 }
