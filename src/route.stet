@@ -3,7 +3,7 @@
 part proofs/route
 
 import random
-import ./job { Job, depot }
+import ./job { Job, Seconds, depot }
 import ./round { is_good_order, leaves_no_room }
 import ./stretch { Stretch, can_visit, join, span, span_agrees_with_driving, spans_join }
 import ./timetable { Timetable, can_skip_is_exact, has_room_is_exact }
@@ -55,6 +55,15 @@ pub fn Route.new(job: Job) -> Route {
 }
 
 pub fn Route.order(self) -> [Int] { @places[1..@places.size - 1] }
+
+// The travel time to each stop in `order`, and then back to the depot.
+pub fn Route.legs(self, job: Job) -> List<Seconds> {
+  proved require @is_sound(job)
+  claim never panics
+  claim result.size == @order().size + 1
+
+  List.filled_by(@places.size - 1, at => job.travel[@places[at]][@places[at + 1]])
+}
 
 pub fn Route.cost(self) -> Cost {
   cost = Cost { back_at: @tails[0].earliest_end, busy: @tails[0].busy }

@@ -36,7 +36,7 @@ pub fn Scout.step(edit self, job: Job, edit rng: random.Rng) {
   claim @is_for(job)
 
   var trial = copy @route
-  shake(job, edit trial, random_slots: 0, edit rng)
+  _ = shake(job, edit trial, :small, random_slots: 0, edit rng)
   @idle_steps = if trial.unplaced.size < @route.unplaced.size { 0 } else { @idle_steps + 1 }
   if (trial.unplaced.size, trial.cost()) <= (@route.unplaced.size, @route.cost()) { @route = trial }
 }

@@ -1,5 +1,5 @@
-// Looks for better and better routes for one job, a slice of work at a time. Most steps shake the
-// current route, and a share of the work goes to scouting other districts.
+// Looks for better and better routes for one job, a slice of work at a time. Most steps give the
+// current route a small shake. Some of the work goes to wide ones, and to scouting other districts.
 import random
 import ./job { Job }
 import ./round { driving_of, is_better, is_fit_to_send, road_time }
@@ -8,10 +8,11 @@ import ./route {
   sound_route_knows_its_time,
 }
 import ./scout { Scout }
-import ./shake { shake }
+import ./shake { Reach, shake }
 import ./timing { back_at }
 
 const most_random_slots = 4
+const random_slot_chance = 0.3
 const cooling_steps_per_stop = 30
 
 // For each pair of stops, the steps without an update after which a search is stuck, and the
@@ -26,21 +27,22 @@ const slice_effort = 400_000
 // A step takes about this many times as long if the job has breaks.
 const slowdown_with_breaks = 3
 
-// Small shakes get this many times the effort of scouting, which gains nothing in an even town.
+// Small shakes get this many times the effort of each other tactic, as those gain little in an even
+// town.
 const small_shakes_share = 10
 
 // A scout's patience starts at this many steps, and grows by one for each so many of the search's.
 const scout_patience = 20
 const steps_per_scout_patience = 256
 
-type Tactic = small_shake | scouting
+type Tactic = small_shake | wide_shake | scouting
 
 // The work that has gone into each tactic.
-data Effort { small_shakes: Size = 0, scouting: Size = 0 }
+data Effort { small_shakes: Size = 0, wide_shakes: Size = 0, scouting: Size = 0 }
 
 // A route to consider. `refilled` is how many stops were taken out of it, if that's more than a
 // few.
-data Trial { route: Route, refilled: Size = 0 }
+data Trial { route: Route, refilled: Int = 0 }
 
 pub type Search {
   current: Route,  // where the next step starts, which may be worse than the best so far
@@ -108,7 +110,7 @@ pub fn Search.run_slice(edit self, job: Job) -> List<List<Int>> {
   found
 }
 
-inline fn Effort.total(self) -> Int { @small_shakes + @scouting }
+inline fn Effort.total(self) -> Int { @small_shakes + @wide_shakes + @scouting }
 
 // Tries one more route, and returns its order if it's the best so far.
 fn Search.step(edit self, job: Job) -> List<Int>? {
@@ -121,6 +123,7 @@ fn Search.step(edit self, job: Job) -> List<Int>? {
   effort = (trial.order().size + 10) * (trial.unplaced.size + 40 + 3 * refilled)
   match tactic {
     :small_shake => @effort.small_shakes += effort
+    :wide_shake => @effort.wide_shakes += effort
     :scouting => @effort.scouting += effort
   }
 
@@ -170,6 +173,8 @@ fn Search.next_tactic(self) -> Tactic {
   share = @effort.small_shakes / small_shakes_share
   if @effort.scouting < share and not @current.unplaced.is_empty() {
     :scouting
+  } else if @effort.wide_shakes < share {
+    :wide_shake
   } else {
     :small_shake
   }
@@ -181,12 +186,13 @@ fn Search.trial(edit self, job: Job, tactic: Tactic) -> Trial {
   claim result.route.is_sound(job) and result.route.is_full(job) and @is_for(job)
 
   match tactic {
-    :small_shake => @shaken(job)
+    :small_shake => @shaken(job, :small)
+    :wide_shake => @shaken(job, :wide)
     :scouting => @scouted(job)
   }
 }
 
-fn Search.shaken(edit self, job: Job) -> Trial {
+fn Search.shaken(edit self, job: Job, reach: Reach) -> Trial {
   proved require @is_for(job), job.stops.size > 0
   claim never panics
   claim result.route.is_sound(job) and result.route.is_full(job) and @is_for(job)
@@ -202,15 +208,18 @@ fn Search.shaken(edit self, job: Job) -> Trial {
   }
 
   // A refill puts each stop in its cheapest slot, and some rounds can't be reached that way. Trying
-  // other slots mostly wastes the step, so it's the last resort. A slot's cost leaves the breaks
-  // out, so with those it can take several stops that are out of their cheapest slots.
+  // other slots mostly wastes the step, so for a small shake it's the last resort. A slot's cost
+  // leaves the breaks out, so with those it can take several stops that are out of their cheapest
+  // slots.
   var random_slots = 0
-  if @is_stuck(job) {
+  if reach == :wide {
+    if @rng.chance(random_slot_chance) { random_slots = @rng.between(1, most_random_slots) }
+  } else if @is_stuck(job) {
     random_slots = if job.breaks.is_empty() { 1 } else { @rng.between(1, most_random_slots) }
   }
 
-  shake(job, edit route, random_slots, edit @rng)
-  Trial { route }
+  cut_out = shake(job, edit route, reach, random_slots, edit @rng)
+  Trial { route, refilled: if reach == :wide { cut_out } else { 0 } }
 }
 
 // Returns the scout's route after one more step, or a new scout's. Later scouts are more patient,

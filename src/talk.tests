@@ -58,25 +58,25 @@ fn updates(replies: [Reply], id: Str) -> List<Update> {
 
 // The stuck van's one late round shows how far its search has got, among the other van's rounds.
 test "an improving van gets four times the slices of a stuck one, which still gets its turn" {
-  (improving, stuck) = (town(1, 400, 30_000, squeeze: 3), town(16, 60, 3000, squeeze: 2))
+  (improving, stuck) = (town(1, 400, 30_000, squeeze: 3), town(28, 60, 3000, squeeze: 2))
   improving_finds = found_alone(improving, 100).map(orders => orders.size)
-  stuck_finds = found_alone(stuck, 33).map(orders => orders.size)
+  stuck_finds = found_alone(stuck, 28).map(orders => orders.size)
 
   // If the search is changed and these no longer hold, pick other towns.
   expect improving_finds.split_where(count => count > 0).all(fruitless => fruitless.size < 10)
   expect stuck_finds.map(count => count > 0)
-    == List.filled(6, true) + List.filled(26, false) + [true]
+    == List.filled(2, true) + List.filled(25, false) + [true]
 
   with_slow_server(core_count: 1, () => {
     requests =
       plan("improving", json.encode(improving), 1200) + plan("stuck", json.encode(stuck), 1200)
     replies = replies_until_done("ann", requests, calls: 2)
-    late = updates(replies, "stuck")[1 + stuck_finds[..32].sum()]
+    late = updates(replies, "stuck")[1 + stuck_finds[..27].sum()]
     before_late = replies[..replies.find(:update(late)) else panic("it came from there")]
 
-    // They take equal turns for 15 slices, and then it's four to one for the stuck van's next 17.
+    // They take equal turns for 11 slices, and then it's four to one for the stuck van's next 16.
     // The van that came first wins a tie.
-    expect updates(before_late, "improving").size == 1 + improving_finds[..15 + 4 * 17 + 1].sum()
+    expect updates(before_late, "improving").size == 1 + improving_finds[..11 + 4 * 16 + 1].sum()
   })
 }
 
