@@ -31,6 +31,9 @@ const slowdown_with_breaks = 3
 // town.
 const small_shakes_share = 10
 
+// The steps without an update after which a search sends out scouts.
+const scout_after = 30
+
 // A scout's patience starts at this many steps, and grows by one for each so many of the search's.
 const scout_patience = 20
 const steps_per_scout_patience = 256
@@ -168,10 +171,12 @@ fn Search.aims_at_driving(self, job: Job) -> Bool {
   @steps_since_update >= cycle and (@steps / cycle) % 2 == 1
 }
 
-// There's no other district to look for once every stop is served.
+// Scouts wait until updates slow down. Before that, one in the search's own district could take
+// over just by its head start, and end up with fewer stops.
 fn Search.next_tactic(self) -> Tactic {
   share = @effort.small_shakes / small_shakes_share
-  if @effort.scouting < share and not @current.unplaced.is_empty() {
+  may_scout = @steps_since_update >= scout_after and not @current.unplaced.is_empty()
+  if may_scout and @effort.scouting < share {
     :scouting
   } else if @effort.wide_shakes < share {
     :wide_shake

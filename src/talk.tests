@@ -58,25 +58,25 @@ fn updates(replies: [Reply], id: Str) -> List<Update> {
 
 // The stuck van's one late round shows how far its search has got, among the other van's rounds.
 test "an improving van gets four times the slices of a stuck one, which still gets its turn" {
-  (improving, stuck) = (town(1, 400, 30_000, squeeze: 3), town(28, 60, 3000, squeeze: 2))
+  (improving, stuck) = (town(1, 400, 30_000, squeeze: 3), town(3, 60, 3000, squeeze: 2))
   improving_finds = found_alone(improving, 100).map(orders => orders.size)
-  stuck_finds = found_alone(stuck, 28).map(orders => orders.size)
+  stuck_finds = found_alone(stuck, 32).map(orders => orders.size)
 
   // If the search is changed and these no longer hold, pick other towns.
   expect improving_finds.split_where(count => count > 0).all(fruitless => fruitless.size < 10)
   expect stuck_finds.map(count => count > 0)
-    == List.filled(2, true) + List.filled(25, false) + [true]
+    == List.filled(2, true) + List.filled(29, false) + [true]
 
   with_slow_server(core_count: 1, () => {
     requests =
       plan("improving", json.encode(improving), 1200) + plan("stuck", json.encode(stuck), 1200)
     replies = replies_until_done("ann", requests, calls: 2)
-    late = updates(replies, "stuck")[1 + stuck_finds[..27].sum()]
+    late = updates(replies, "stuck")[1 + stuck_finds[..31].sum()]
     before_late = replies[..replies.find(:update(late)) else panic("it came from there")]
 
-    // They take equal turns for 11 slices, and then it's four to one for the stuck van's next 16.
+    // They take equal turns for 11 slices, and then it's four to one for the stuck van's next 20.
     // The van that came first wins a tie.
-    expect updates(before_late, "improving").size == 1 + improving_finds[..11 + 4 * 16 + 1].sum()
+    expect updates(before_late, "improving").size == 1 + improving_finds[..11 + 4 * 20 + 1].sum()
   })
 }
 
@@ -123,7 +123,7 @@ test "a deadline or an accept is answered in a few ticks, whether or not a searc
   })
 }
 
-const van_job = town(28, 16, 3000, squeeze: 2)
+const van_job = town(20, 16, 3000, squeeze: 2)
 
 // Long names, so that the vans' updates soon fill the 64 KB that the network holds.
 const van_names: List<Text> = List.filled_by(60, van => "{van}".pad_start(200, '.'))
