@@ -1,5 +1,6 @@
 #!/usr/bin/env python3
 """Runs the built server on real sockets and a real clock, with the largest jobs that it allows."""
+import fcntl
 import json
 import math
 import os
@@ -507,12 +508,14 @@ def callers_who_have_hung_up_leave_their_places(room):
 @contextmanager
 def running_server(**settings):
     command = [os.environ["PROGRAM"], "--listen", f"127.0.0.1:{PORT}"]
-    with subprocess.Popen(command, stdout=subprocess.PIPE, env=os.environ | settings) as server:
-        try:
-            assert server.stdout.readline().startswith(b"listening")
-            yield server
-        finally:
-            server.kill()
+    with open(__file__) as turn:
+        fcntl.flock(turn, fcntl.LOCK_EX)  # Scripts run side by side, and each needs all of the cores.
+        with subprocess.Popen(command, stdout=subprocess.PIPE, env=os.environ | settings) as server:
+            try:
+                assert server.stdout.readline().startswith(b"listening")
+                yield server
+            finally:
+                server.kill()
 
 
 def main():

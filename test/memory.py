@@ -1,0 +1,87 @@
+#!/usr/bin/env python3
+"""Sends the built server more than fits in its memory, which may only get new plans refused."""
+from collections import Counter
+
+from largest import *
+
+PLACES = range(MAX_STOPS + 1)
+
+# Its line is 3.0 MB.
+LONG_LINED = {
+    "start": 0,
+    "stops": [{"opens": 0, "closes": 86_400, "service": 60}] * MAX_STOPS,
+    "travel": [
+        [0 if a == b else LAST_SECOND if a * b and abs(a - b) > 10 else 1000 + abs(a - b) for b in PLACES]
+        for a in PLACES
+    ],
+}
+
+
+class Batch:
+    """One line that's sent many times, with a new name in place of `NAME` each time."""
+
+    def __init__(self, line, count, after=0):
+        self.line, self.count, self.after = line, count, after
+
+
+def endings(batches, reads_after=0):
+    """Plays one caller, and counts the reasons in the last replies to her requests."""
+    client = Client()
+    began = time.monotonic()
+
+    def send():
+        for which, batch in enumerate(batches):
+            time.sleep(max(began + batch.after - time.monotonic(), 0))
+            for number in range(batch.count):
+                client.send(batch.line.replace(b"NAME", f"{which}.{number}".encode(), 1))
+
+    opened, ended = set(), {}
+    with ThreadPoolExecutor(1) as pool:
+        sending = pool.submit(send)
+        time.sleep(reads_after)
+        while len(ended) < sum(batch.count for batch in batches):
+            reply = client.reply()
+            assert reply["type"] != "goodbye" and reply["call"] not in ended, reply
+            is_first = reply["type"] == "refused" or reply["type"] == "update" and reply["number"] == 1
+            assert is_first == (reply["call"] not in opened), reply
+            opened.add(reply["call"])
+            if reply["type"] != "update":
+                ended[reply["call"]] = reply["reason"]
+        sending.result()
+
+    client.send(accept("nobody"))  # Her connection is still open, and has no more to say.
+    assert client.reply() == {"type": "refused", "call": "nobody", "reason": "no_such_call"}
+    client.hang_up()
+    return Counter(ended.values())
+
+
+def at_once(callers):
+    with ThreadPoolExecutor(len(callers)) as pool:
+        return sum(pool.map(lambda caller: endings(*caller), callers), Counter())
+
+
+def eight_callers_with_fifty_large_plans_each():
+    ended = at_once([([Batch(plan("NAME", LONG_LINED, 8000), 50)], 0)] * 8)
+    assert set(ended) == {"deadline", "busy"}, ended
+
+
+def callers_who_wait_before_they_read():
+    van = plan("NAME", LARGEST[2], 15_000)
+    ended = at_once([([Batch(van, 16), Batch(van, 50, after=4)], 8)] * 7 + [([Batch(van, 20)], 0)])
+    assert set(ended) == {"deadline", "busy"}, ended
+
+
+def eight_callers_with_twenty_large_plans_each_fit():
+    ended = at_once([([Batch(plan("NAME", LONG_LINED, 8000), 20)], 0)] * 8)
+    assert ended == {"deadline": 160}, ended
+
+
+def main():
+    with running_server(STET_MEMORY="512M"):
+        eight_callers_with_fifty_large_plans_each()
+        callers_who_wait_before_they_read()
+        eight_callers_with_twenty_large_plans_each_fit()
+
+
+if __name__ == "__main__":
+    main()
