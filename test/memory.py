@@ -20,8 +20,8 @@ LONG_LINED = {
 class Batch:
     """One line that's sent many times, with a new name in place of `NAME` each time."""
 
-    def __init__(self, line, count, after=0):
-        self.line, self.count, self.after = line, count, after
+    def __init__(self, line, count, answers=("deadline", "busy"), after=0):
+        self.line, self.count, self.answers, self.after = line, count, answers, after
 
 
 def endings(batches, reads_after=0):
@@ -46,6 +46,7 @@ def endings(batches, reads_after=0):
             assert is_first == (reply["call"] not in opened), reply
             opened.add(reply["call"])
             if reply["type"] != "update":
+                assert reply["reason"] in batches[int(reply["call"].split(".")[0])].answers, reply
                 ended[reply["call"]] = reply["reason"]
         sending.result()
 
@@ -76,7 +77,49 @@ def eight_callers_with_twenty_large_plans_each_fit():
     assert ended == {"deadline": 160}, ended
 
 
+def costly_lines():
+    """Lines within the limits that each take much memory in some way, and the answers they may get."""
+
+    def van(job):
+        return plan("NAME", job, 4000), {"deadline", "busy", "too_many_calls"}
+
+    def padded(line, answers):
+        return line.rstrip().ljust(MAX_LINE - 10) + b"\n", answers
+
+    def nonsense(**fields):
+        request = plan("NAME", {"start": 0, "stops": [], "travel": [[0]]} | fields, 0)
+        return request.replace(b", ", b","), {"invalid"}
+
+    day = working_day(1, 36_000, 2000)
+    half_a_day = day | {"stops": day["stops"][:257], "travel": [row[:258] for row in day["travel"][:258]]}
+    return [
+        van(LONG_LINED),
+        van(day),
+        van(half_a_day),
+        padded(*van(day)),
+        padded(accept("NAME"), {"no_such_call"}),
+        nonsense(travel=[[0]] * (MAX_LINE // 4 - 100)),
+        nonsense(travel=[[0] * (MAX_LINE // 2 - 100)]),
+        nonsense(**{"n" * (MAX_LINE - 200): 0}),
+    ]
+
+
+def whatever_callers_send_each_request_gets_its_answer(seed, room, lines):
+    rng = random.Random(seed)
+    callers = []
+    for _ in range(room):
+        batches = [Batch(line, rng.randint(30, 60), answers) for line, answers in rng.sample(lines[:4], 2)]
+        batches += [Batch(line, rng.randint(1, 8), answers) for line, answers in rng.sample(lines[3:], 3)]
+        callers.append((batches, rng.choice([0, 0, 1, 3])))
+    with running_server(STET_MEMORY=f"{64 * room}M"):
+        assert at_once(callers)["deadline"] >= 20
+
+
 def main():
+    lines = costly_lines()
+    for seed, room in enumerate([2, 4]):
+        whatever_callers_send_each_request_gets_its_answer(seed, room, lines)
+
     with running_server(STET_MEMORY="512M"):
         eight_callers_with_fifty_large_plans_each()
         callers_who_wait_before_they_read()
