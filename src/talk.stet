@@ -4,15 +4,12 @@ import cores
 import net
 import serving
 import tasks
-import server/config
 import server/listener
 import ./desk { Desk }
 import ./helpers { Helpers, Turn }
 import ./lines { Lines }
+import ./memory
 import ./protocol { Farewell, Goodbye, Refused, Reply }
-
-// A dispatcher may send all of her vans before she reads anything. This is twenty of the largest.
-const max_unread_input = 20 * protocol.max_line_size
 
 // A shutdown doesn't end the wait for a deadline, so the loop wakes this often to look for one.
 const longest_rest = 250ms
@@ -21,15 +18,15 @@ pub const options: listener.Options = listener.Options {
   shutdown_timeout: 4s,
   queues_new_callers: false,  // In line behind others' long requests, she could wait for seconds.
   files_per_connection: 0,
-  memory_per_connection: 32 << 20,  // twenty of the largest jobs
+  memory_per_connection: memory.per_connection,
   limits: tasks.Limits { cpu: :per_slice(10s), memory: 512 << 20 },
 }
 
 pub fn handle_connection(edit connection: listener.Connection) fails listener.EndReason {
-  var desk = Desk.new()
-  serve_with_helpers(edit connection, edit desk) catch e {
+  var desk = Desk.new(), input = Lines.new()
+  serve_with_helpers(edit connection, edit input, edit desk) catch e {
     // Whatever closes the connection, the open calls get their best rounds if she can still hear.
-    if e is not listener.EndReason(:aborted) { send(edit connection, desk.end_all()) }
+    if e is not listener.EndReason(:aborted) { send(edit connection, edit input, desk.end_all()) }
     connection.mark_idle()
     match e {
       listener.EndReason(reason) => fail reason
@@ -38,24 +35,26 @@ pub fn handle_connection(edit connection: listener.Connection) fails listener.En
   }
 }
 
-fn serve_with_helpers(edit connection: listener.Connection, edit desk: Desk) {
+fn serve_with_helpers(edit connection: listener.Connection, edit input: Lines, edit desk: Desk) {
   with Helpers = Turn.new() {
-    tasks.cancel_when(() => serve(edit connection, edit desk), () => helpers.run_slices())
+    tasks.cancel_when(
+      () => serve(edit connection, edit input, edit desk),
+      () => helpers.run_slices(),
+    )
   }
 }
 
 // Returns once the caller has sent all that she's going to, and her calls have ended.
-fn serve(edit connection: listener.Connection, edit desk: Desk) {
-  var input = Lines.new()
+fn serve(edit connection: listener.Connection, edit input: Lines, edit desk: Desk) {
   loop {
     var replies = List<Reply>()
     for progress in Helpers.take_finished() { replies.append(desk.record(progress)) }
     replies.append(desk.end_overdue(Clock.monotonic()))
-    send(edit connection, replies)
-    if desk.is_empty() { connection.mark_idle() }
+    send(edit connection, edit input, replies)
+    if desk.is_empty() and not input.has_backlog() { connection.mark_idle() }
 
     if input.next(edit connection) is some(line) {
-      send(edit connection, [answer(edit desk, line)])
+      send(edit connection, edit input, [answer(edit desk, line)])
     } else if desk.next_deadline() is some(deadline) {
       if listener.is_draining() { fail listener.EndReason.draining }
       if input.has_ended { desk.end_requests(Clock.monotonic()) }
@@ -86,8 +85,7 @@ fn answer(edit desk: Desk, line: [u8]) -> Reply {
   }
 
   match take request {
-    // The spare memory is for the searches that are running, and for requests that are arriving.
-    :plan(plan) => if config.has_memory_for_growth(options.memory_per_connection) {
+    :plan(plan) => if memory.has_room() {
       serving.yielding(() => desk.plan(plan, now))
     } else {
       :refused(Refused { call: plan.call, reason: :busy })
@@ -96,9 +94,9 @@ fn answer(edit desk: Desk, line: [u8]) -> Reply {
   }
 }
 
-fn send(edit connection: listener.Connection, replies: [Reply]) {
+fn send(edit connection: listener.Connection, edit input: Lines, replies: [Reply]) {
   if replies.is_empty() { return }
-  connection.send_while_reading(replies.map(reply => reply.line()).join(""), max_unread_input)
+  input.send(edit connection, replies.map(reply => reply.line()).join(""))
 }
 
 fn goodbye(reason: Farewell) -> Text { Reply.goodbye(Goodbye { reason }).line() }
