@@ -12,4 +12,8 @@ pub const per_connection = 32 << 20
 // That's room for twenty of the largest jobs on every connection, with a tenth to spare.
 const shared_percent = 37
 
+// The largest job takes a quarter of this, and a short line can't take as much.
+pub const for_parsing = 4 << 20
+pub const short_line = 64 << 10
+
 pub fn has_room() -> Bool { not serving.lasts_past(shared_percent, 0) }

@@ -39,6 +39,14 @@ pub fn parse_request(line: [u8]) -> Request fails BadLine {
   }
 }
 
+// For a line that holds far more than any request can.
+pub fn too_large(line: [u8]) -> BadLine {
+  BadLine {
+    call: named_call(line),
+    detail: "the job is too large: a van can have at most 500 stops",
+  }
+}
+
 data Named is Json { call: CallId }
 
 fn named_call(line: [u8]) -> CallId? { json.try_decode<Named>(try line.utf8())?.call }

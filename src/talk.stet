@@ -79,7 +79,7 @@ fn serve(edit connection: listener.Connection, edit input: Lines, edit desk: Des
 // of a second, so both pause for the others. On a helper thread they'd wait behind the searches.
 fn answer(edit desk: Desk, line: [u8]) -> Reply {
   now = Clock.monotonic()
-  request = serving.yielding(() => protocol.parse_request(line)) catch bad {
+  request = parse(line) catch protocol.BadLine(bad) {
     call = bad.call else fail bad
     return :refused(Refused { call, reason: :invalid, detail: bad.detail })
   }
@@ -91,6 +91,20 @@ fn answer(edit desk: Desk, line: [u8]) -> Reply {
       :refused(Refused { call: plan.call, reason: :busy })
     }
     :accept(accept) => desk.accept(accept.call)
+  }
+}
+
+// A line of nonsense can take twelve times its size to parse, so a long one gets a memory limit.
+fn parse(line: [u8]) -> protocol.Request {
+  if line.size <= memory.short_line { return serving.yielding(() => protocol.parse_request(line)) }
+
+  limits = tasks.Limits { memory: memory.for_parsing, queues_new_callers: false }
+  tasks.isolated(
+    limits,
+    () => serving.yielding(() => protocol.parse_request(line)),
+  ) catch tasks.StopReport(stop) {
+    if stop.reason != :memory { fail listener.EndReason.stopped(stop.reason) }
+    fail serving.yielding(() => protocol.too_large(line))
   }
 }
 

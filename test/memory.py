@@ -77,6 +77,19 @@ def eight_callers_with_twenty_large_plans_each_fit():
     assert ended == {"deadline": 160}, ended
 
 
+def twenty_of_the_longest_lines_are_taken_in_while_replies_wait():
+    client = Client()
+    client.socket.setsockopt(socket.SOL_SOCKET, socket.SO_RCVBUF, 1 << 16)
+    mistakes = 20_000
+    client.send(accept("n" * 200) * mistakes)
+    for van in range(20):
+        request = {"job": LONG_LINED, "call": str(van), "deadline_ms": 0, "type": "plan"}
+        client.send(json.dumps(request).encode().ljust(MAX_LINE - (1 << 18)) + b"\n")
+    assert all(client.reply()["reason"] == "no_such_call" for _ in range(mistakes))
+    client.until_done(20)
+    client.hang_up()
+
+
 def costly_lines():
     """Lines within the limits that each take much memory in some way, and the answers they may get."""
 
@@ -124,6 +137,7 @@ def main():
         eight_callers_with_fifty_large_plans_each()
         callers_who_wait_before_they_read()
         eight_callers_with_twenty_large_plans_each_fit()
+        twenty_of_the_longest_lines_are_taken_in_while_replies_wait()
 
 
 if __name__ == "__main__":
