@@ -3,17 +3,18 @@
 import tasks
 import server/listener
 import ./backlog { Backlog }
+import ./memory
 import ./protocol { max_line_size }
 
 const never_woken = tasks.Notify.new()
 
 // In the order that it came, the input is `begun`, the connection's buffer, and then the backlog.
-// `begun` only has anything if a line began in the backlog, or runs on into it.
+// A long line is gathered in `begun`, or the buffer would grow to twice its size and stay so.
 pub type Lines {
   begun: List<u8> = [],
   scanned: Size = 0,  // This many bytes of the connection's buffer are known to have no newline.
   backlog: Backlog = Backlog.new(),
-  begun_at: MonotonicTime? = none,  // when the backlog ran out in the middle of `begun`
+  grew_at: MonotonicTime? = none,  // when `begun` last grew
   pub readonly has_ended: Bool = false,
 }
 
@@ -29,7 +30,7 @@ pub fn Lines.next(edit self, edit connection: listener.Connection) -> List<u8>?
   size = @begun.size + @scanned
   if size > max_line_size { fail :too_long }
   is_whole = @scanned < buffered.size or (@has_ended and size > 0)
-  if not is_whole and @backlog.is_empty() { return none }
+  if not is_whole and @backlog.is_empty() and @scanned < memory.short_line { return none }
 
   @begun.extend(buffered[..@scanned])
   connection.skip(@scanned + 1)
@@ -45,7 +46,7 @@ fn Lines.finish_from_backlog(edit self) -> Bool fails listener.EndReason {
     if is_whole { return true }
   }
 
-  @begun_at = Clock.monotonic()
+  @grew_at = Clock.monotonic()
   false
 }
 
@@ -81,7 +82,7 @@ pub fn Lines.wait_or(
   }
 
   // The listener only times the silence in a line of which it holds a part.
-  if not @begun.is_empty() and connection.buffered_size() == 0 and @begun_at is some(at) {
+  if not @begun.is_empty() and connection.buffered_size() == 0 and @grew_at is some(at) {
     if Clock.monotonic() - at >= connection.idle_timeout { fail listener.EndReason.idle }
   }
 
