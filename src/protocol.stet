@@ -31,7 +31,7 @@ pub type Refusal = invalid | call_in_use | no_such_call | too_many_calls | busy
 pub type Farewell = bad_line | line_too_long | full | idle | shutdown
 
 // A line that isn't a request. If it names a call, just that request is refused.
-pub data BadLine { call: CallId?, detail: Text }
+pub data BadLine { call: CallId?, reason: Refusal = :invalid, detail: Text? = none }
 
 pub fn parse_request(line: [u8]) -> Request fails BadLine {
   json.decode_strict<Request>(line) catch e {
@@ -39,12 +39,12 @@ pub fn parse_request(line: [u8]) -> Request fails BadLine {
   }
 }
 
-// For a line that holds far more than any request can.
-pub fn too_large(line: [u8]) -> BadLine {
-  BadLine {
-    call: named_call(line),
-    detail: "the job is too large: a van can have at most 500 stops",
-  }
+// For a line whose parsing ran out of memory. Unless the whole server was short of it, the line
+// holds far more than any request can.
+pub fn too_large(line: [u8], is_server_short: Bool) -> BadLine {
+  call = named_call(line)
+  if is_server_short { return BadLine { call, reason: :busy } }
+  BadLine { call, detail: "the job is too large: a van can have at most 500 stops" }
 }
 
 data Named is Json { call: CallId }

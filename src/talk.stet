@@ -81,7 +81,7 @@ fn answer(edit desk: Desk, line: [u8]) -> Reply {
   now = Clock.monotonic()
   request = parse(line) catch protocol.BadLine(bad) {
     call = bad.call else fail bad
-    return :refused(Refused { call, reason: :invalid, detail: bad.detail })
+    return :refused(Refused { call, reason: bad.reason, detail: bad.detail })
   }
 
   match take request {
@@ -104,7 +104,9 @@ fn parse(line: [u8]) -> protocol.Request {
     () => serving.yielding(() => protocol.parse_request(line)),
   ) catch tasks.StopReport(stop) {
     if stop.reason != :memory { fail listener.EndReason.stopped(stop.reason) }
-    fail serving.yielding(() => protocol.too_large(line))
+    fail serving.yielding(
+      () => protocol.too_large(line, is_server_short: stop.out_of_shared_memory)
+    )
   }
 }
 

@@ -448,6 +448,10 @@ def the_limits_are_exact():
     client.send(plan("a", town(1, MAX_STOPS + 1, 900), 100))
     assert "at most 500 stops" in client.reply()["detail"]
 
+    client.send(plan("a", one_way_street(1100), 100))
+    reply = client.reply()
+    assert reply["reason"] == "invalid" and "at most 500 stops" in reply["detail"]
+
     client.send(b" " * (MAX_LINE + 1) + b"\n")
     assert client.reply() == {"type": "goodbye", "reason": "line_too_long"}
 
