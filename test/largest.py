@@ -74,8 +74,8 @@ def accept(call):
 
 
 class Client:
-    def __init__(self):
-        self.socket = socket.create_connection(("127.0.0.1", PORT), timeout=60)
+    def __init__(self, address="127.0.0.1"):
+        self.socket = socket.create_connection(("127.0.0.1", PORT), 60, source_address=(address, 0))
         self.lines = self.socket.makefile("rb")
         self.send = self.socket.sendall
 

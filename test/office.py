@@ -1,0 +1,43 @@
+#!/usr/bin/env python3
+"""Checks that a dispatcher's share of the search doesn't depend on who else is at her address."""
+from largest import *
+
+
+def scattered():
+    rng = random.Random(1)
+    places = [(rng.randrange(900), rng.randrange(900)) for _ in range(MAX_STOPS + 1)]
+    return {
+        "start": 0,
+        "end": 28_800,
+        "stops": [{"opens": 0, "closes": 28_800, "service": 30}] * MAX_STOPS,
+        "travel": [[round(math.dist(a, b)) for b in places] for a in places],
+    }
+
+
+def last_numbers(offices, deadline_ms):
+    """Each office has an address, and this many dispatchers. Returns how far each one's vans got."""
+    vans = b"".join(plan(str(van), scattered(), deadline_ms) for van in range(4))
+    clients = [Client(f"127.0.0.{2 + at}") for at, size in enumerate(offices) for _ in range(size)]
+
+    def dispatch(client):
+        client.send(vans)
+        return [reply["number"] for reply in client.until_done(4) if reply["type"] == "done"]
+
+    with ThreadPoolExecutor(len(clients)) as pool:
+        numbers = pool.map(dispatch, clients)
+        return [sum((next(numbers) for _ in range(size)), []) for size in offices]
+
+
+def check_level(groups):
+    medians = [statistics.median(numbers) for numbers in groups]
+    assert min(medians) > 1 and min(medians) >= 0.75 * max(medians), medians
+
+
+def an_office_of_ten_gets_as_far_as_ten_with_their_own_addresses():
+    office, *others = last_numbers([10] + [1] * 10, 5000)
+    check_level([office, sum(others, [])])
+
+
+if __name__ == "__main__":
+    with running_server(STET_MEMORY="4G"):
+        an_office_of_ten_gets_as_far_as_ten_with_their_own_addresses()
