@@ -38,6 +38,14 @@ def an_office_of_ten_gets_as_far_as_ten_with_their_own_addresses():
     check_level([office, sum(others, [])])
 
 
+def so_does_every_office_however_the_dispatchers_are_spread(seed):
+    rng = random.Random(seed)
+    edges = [0, *sorted(rng.sample(range(2, 16, 2), rng.randint(1, 4))), 16]
+    check_level(last_numbers([end - start for start, end in zip(edges, edges[1:])], 4000))
+
+
 if __name__ == "__main__":
     with running_server(STET_MEMORY="4G"):
         an_office_of_ten_gets_as_far_as_ten_with_their_own_addresses()
+        for seed in range(3):
+            so_does_every_office_however_the_dispatchers_are_spread(seed)
