@@ -2,6 +2,7 @@
 // replies, so a call's messages can't overtake each other.
 import cores
 import net
+import runtime
 import serving
 import tasks
 import server/listener
@@ -23,6 +24,10 @@ pub const options: listener.Options = listener.Options {
 }
 
 pub fn handle_connection(edit connection: listener.Connection) fails listener.EndReason {
+  // The runtime gives equal turns to tenants, and the listener makes one tenant of each address. A
+  // tenant of 0, or `behind_proxy`, would still go by the address.
+  runtime.set_tenant(1 + Random.below(1 << 62))
+
   var desk = Desk.new(), input = Lines.new()
   serve_with_helpers(edit connection, edit input, edit desk) catch e {
     // Whatever closes the connection, the open calls get their best rounds if she can still hear.
