@@ -81,15 +81,15 @@ pub fn Lines.wait_or(
     return false
   }
 
-  // The listener only times the silence in a line of which it holds a part.
-  if not @begun.is_empty() and connection.buffered_size() == 0 and @grew_at is some(at) {
-    if Clock.monotonic() - at >= connection.idle_timeout { fail listener.EndReason.idle }
-  }
-
   event = connection.wait_for_more_input_or(key, timeout, test) catch :closed {
     @has_ended = true  // She may only have closed her sending side, and still be listening.
     @scanned = 0       // If it was a web page, the listener has thrown its input away.
     return true
+  }
+
+  // The listener only times the silence in a line of which it holds a part.
+  if not @begun.is_empty() and connection.buffered_size() == 0 and @grew_at is some(at) {
+    if Clock.monotonic() - at >= connection.idle_timeout { fail listener.EndReason.idle }
   }
 
   event is :input

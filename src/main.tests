@@ -6,6 +6,7 @@ import ./client {
   accept, decoded, expect_whole_call, plan, replies_until_done, send, small_job, small_round,
 }
 import ./job { Job }
+import ./memory
 import ./model
 import ./samples { town }
 import ./search { Search }
@@ -242,7 +243,9 @@ test "a client who waits for a deadline isn't idle until a minute after it" {
 
 test "a client who stops in the middle of a line is closed" {
   with_server(() => {
-    _ = send("ann", plan("a", deadline_ms: 90_000) + `{"type"`)
+    size = each(7, memory.short_line, 100_000)
+    _ = send("ann", plan("a", deadline_ms: 90_000))
+    _ = send("ann", `{"type"`.pad_start(size))
     wait(61s)
     expect_closed(write_bytes("ann", "", 1s), "idle")
   })
