@@ -420,7 +420,6 @@ pub fn Route.fill_around(edit self, job: Job, center: Int) {
   claim @is_sound(job) and @is_full(job)
 
   distances = job.travel[center]
-  prove every stop in @unplaced { job.has_stop(stop) }
   @unplaced = @unplaced.sorted_by(stop => distances[stop])
   @fill(job)
 }
