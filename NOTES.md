@@ -67,7 +67,7 @@ None.
   whose name is empty or too long. So does a minute of silence with no call open, or in the middle
   of a line.
 - All callers share the server's memory. It's short once open calls' jobs, and the requests of
-  callers who aren't reading, take 37% of its limit. Everyone's new plans are then refused as `busy`.
+  callers who aren't reading, take 37% of its limit. Everyone's new plans are then `busy`.
 - A caller whose machine drops off the network, without closing, looks like a quiet one. She keeps
   her place until TCP finds her gone, which takes a few minutes.
 - Calls end once their connection is found to be gone, and nothing is saved. A connection that's
