@@ -98,6 +98,16 @@ test "a break is taken before the van leaves, and outranks a stop" {
   })
 }
 
+test "a van with no stops takes no break, even one that closes as its shift starts" {
+  with_server(
+    () => expect_round(
+      with_breaks(job_of([]), [pause(0, 0, 5)]),
+      `{"order":[],"times":[],"unplaced":[],"seconds":0,"driving":0,"breaks":[]}`,
+      deadline_ms: 0,
+    )
+  )
+}
+
 test "a break turns the order around" {
   job = job_of([stop(0, 100, 5), stop(0, 30, 5)], "[[0,10,20],[20,0,10],[10,20,0]]")
   with_server(() => {

@@ -54,6 +54,22 @@ test "that round is no update, and comes in the done whatever ends the call" {
   })
 }
 
+test "a done may serve other stops than the last update" {
+  job = job_of(
+    [stop(100, 100, 0), stop(101, 101, 0), stop(500, 500, 0)],
+    "[[0,50,10,10],[50,0,50,50],[10,50,0,10],[10,50,10,0]]",
+  )
+
+  with_server(() => {
+    expect text_until_done("ann", plan("a", job, 500), calls: 1).lines() == [
+      `{"type":"update","call":"a","number":1,"round":`
+        + `{"order":[1,3],"times":[100,500],"unplaced":[2],"seconds":510,"driving":110}}`,
+      `{"type":"done","call":"a","reason":"deadline","number":1,"round":`
+        + `{"order":[2,3],"times":[101,500],"unplaced":[1],"seconds":510,"driving":30}}`,
+    ]
+  })
+}
+
 test "less driving isn't worth one second, or one stop" {
   with_server(() => {
     expect_round(

@@ -1,9 +1,10 @@
 // These tests run the real main on a simulated network and clock.
 import json
 import tasks
-import server/scenarios { checkpoint, close, send_sigterm, wait, write_bytes }
+import server/scenarios { checkpoint, close, run_command, send_sigterm, wait, write_bytes }
 import ./client {
-  accept, decoded, expect_whole_call, plan, replies_until_done, send, small_job, small_round,
+  accept, decoded, expect_round, expect_whole_call, plan, replies_until_done, send, small_job,
+  small_round,
 }
 import ./job { Job }
 import ./memory
@@ -77,6 +78,18 @@ test "a call with no time, or no stops, still gets a round" {
   })
 }
 
+const one_stop = `{"start":0,"stops":[{"opens":0,"closes":50}],"travel":[[0,10],[10,0]]}`
+const its_round = `{"order":[1],"times":[10],"unplaced":[],"seconds":20,"driving":20}`
+
+test "a line may end in a carriage return and a newline" {
+  with_server(() => {
+    expect send("ann", plan("a", one_stop).replace("\n", "\r\n")).lines() == [
+      `{"type":"update","call":"a","number":1,"round":` + its_round + "}",
+      `{"type":"done","call":"a","reason":"deadline","number":1,"round":` + its_round + "}",
+    ]
+  })
+}
+
 test "half a request doesn't hold up another call's deadline" {
   with_server(() => {
     second = plan("b")
@@ -141,6 +154,17 @@ test "a connection holds a hundred calls, and has room again when one ends" {
   })
 }
 
+test "on a connection with a hundred calls, a name that's in use is refused as that" {
+  with_server(() => {
+    opened = send("ann", List.filled_by(100, i => plan("{i}", one_stop, 9000)).join(""))
+    expect opened.count(`"update"`) == 100
+    expect send("ann", plan("7", one_stop) + plan("a", one_stop)).lines() == [
+      `{"type":"refused","call":"7","reason":"call_in_use"}`,
+      `{"type":"refused","call":"a","reason":"too_many_calls"}`,
+    ]
+  })
+}
+
 test "a deadline is from none to five minutes" {
   with_server(() => {
     expect send("ann", plan("a", deadline_ms: each(-1, 300_001))).contains(`"reason":"invalid"`)
@@ -168,6 +192,23 @@ test "a job that makes no sense is refused, and the connection carries on" {
   })
 }
 
+test "so is a fraction, a field that's repeated or null, and an unknown type of request" {
+  with_server(() => {
+    for (line, complaint) in [
+      (plan("a", one_stop.replace("[0,10]", "[0,10.5]")), "must be a whole number"),
+      (plan("a", one_stop.replace(`"start":0`, `"start":0,"start":0`)), "appears twice"),
+      (plan("a", one_stop.replace(`"start":0`, `"start":0,"end":null`)), "is null"),
+      (`{"type":"cancel","call":"a"}` + "\n", "must be plan or accept"),
+    ] {
+      reply = send("ann", line)
+      expect reply.starts_with(`{"type":"refused","call":"a","reason":"invalid"`)
+      expect reply.contains(complaint)
+    }
+
+    expect_round(one_stop, its_round, deadline_ms: 0)
+  })
+}
+
 // What a client whose only call is "a" hears when the server closes her connection.
 fn expect_closed(reply: scenarios.Reply, reason: Str) {
   expect reply.is_closed()
@@ -189,6 +230,15 @@ test "a name is from 1 to 200 bytes, and a line with any other names no call" {
     expect send("bob", plan("n".repeat(200))).contains(small_round)
     _ = send("ann", plan("a", deadline_ms: 9000))
     expect_closed(write_bytes("ann", plan("n".repeat(each(0, 201))), 1s), "bad_line")
+  })
+}
+
+test "a name is measured in bytes, and not in characters" {
+  with_server(() => {
+    expect send("bob", plan("é".repeat(100), one_stop)).count(its_round) == 2
+    reply = write_bytes("ann", plan("é".repeat(101), one_stop), 1s)
+    expect reply.is_closed()
+    expect reply.bytes().utf8_lossy() == `{"type":"goodbye","reason":"bad_line"}` + "\n"
   })
 }
 
@@ -267,5 +317,19 @@ test "a shutdown doesn't wait for an idle client" {
     send_sigterm()
     expect since.exit_codes() == [0]
     expect checkpoint().at - since.at < 1000
+  })
+}
+
+test "a server that can't start says why, and exits with 2 for a bad option or 1 for a used port" {
+  (arguments, exit_code, complaint) = each(
+    ("", 2, "--listen is needed"),
+    ("--listen nonsense", 2, "--listen has to be HOST:PORT"),
+    ("--listen 127.0.0.1:8090", 1, "already in use"),
+  )
+
+  with_server(() => {
+    ended = run_command(arguments)
+    expect ended.exit_code == exit_code and ended.stdout == ""
+    expect ended.stderr.contains(complaint)
   })
 }
