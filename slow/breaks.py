@@ -4,10 +4,16 @@
 After `stet build`, run: PROGRAM=tmp/main PORT=9000 slow/breaks.py
 """
 import sys
+import time
+from concurrent.futures import ThreadPoolExecutor
 from pathlib import Path
 
 sys.path.append(str(Path(__file__).parent.parent / "test"))
-from largest import *
+from support.client import Client, accept, plan
+from support.jobs import one_way_street, working_day
+from support.load import WORST_DELAY, check_prompt, lateness_of_a_short_call, others_who_keep_sending
+from support.model import check_best_placing, check_call, check_no_room_with_breaks
+from support.server import LAST_SECOND, MAX_STOPS, running_server
 
 
 def twenty_vans_with_three_breaks():
@@ -36,16 +42,6 @@ def twenty_vans_with_three_breaks():
     for van in range(20):
         reason = "deadline" if van else "accepted"
         assert check_call(replies, str(van), jobs[van % 4], reason, check_best_placing) > 1
-
-
-def check_no_room_with_breaks(job, found):
-    order = found["order"]
-    free, here = with_rests(job, {0: job["start"]}), 0
-    for at in range(len(order) + 1):
-        for number in found["unplaced"]:
-            assert soonest_back(job, free, here, [number] + order[at:]) is None
-        if at < len(order):
-            free, here = after_visit(job, free, here, order[at]), order[at]
 
 
 def first_and_last_rounds_have_no_room():

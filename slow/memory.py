@@ -6,8 +6,16 @@ After `stet build`, run: PROGRAM=tmp/main PORT=9000 slow/memory.py
 import sys
 from pathlib import Path
 
-sys.path.insert(0, str(Path(__file__).parent.parent / "test"))
-from memory import *
+sys.path.append(str(Path(__file__).parent.parent / "test"))
+from support.client import plan
+from support.flood import (
+    Batch,
+    at_once,
+    costly_lines,
+    whatever_callers_send_each_request_gets_its_answer,
+)
+from support.jobs import working_day
+from support.server import running_server
 
 
 def the_most_searches_and_then_the_costliest_lines(room, lines):

@@ -1,206 +1,21 @@
 #!/usr/bin/env python3
 """Runs the built server on real sockets and a real clock, with the largest jobs that it allows."""
-import fcntl
-import json
-import math
-import os
 import random
 import socket
-import statistics
-import subprocess
-import threading
 import time
 from concurrent.futures import ThreadPoolExecutor
-from contextlib import contextmanager
 
-PORT = int(os.environ["PORT"])
-MAX_STOPS = 500
-MAX_LINE = 4 << 20
-LAST_SECOND = 2**32 - 1
-GRACE_PERIOD = 5
-
-# How late replies may be, in seconds. A busy machine holds up a few, and a slow server all of them.
-USUAL_DELAY = 0.05
-WORST_DELAY = 0.5
-
-
-def town(seed, count, width):
-    rng = random.Random(seed)
-    places = [(rng.uniform(0, 900), rng.uniform(0, 900)) for _ in range(count + 1)]
-    opens = [rng.randrange(120 * count) for _ in range(count)]
-    return {
-        "start": 0,
-        "stops": [{"opens": at, "closes": at + width, "service": 30} for at in opens],
-        "travel": [[round(math.dist(a, b)) for b in places] for a in places],
-    }
-
-
-def working_day(seed, width, side):
-    """The largest van from 8:00 to 18:00, with a morning, a lunch and an afternoon break."""
-    rng = random.Random(seed)
-    places = [(rng.uniform(0, side), rng.uniform(0, side)) for _ in range(MAX_STOPS + 1)]
-    opens = [rng.randint(28_800, 64_800 - width) for _ in range(MAX_STOPS)]
-    return {
-        "start": 28_800,
-        "end": 64_800,
-        "stops": [{"opens": at, "closes": at + width, "service": 30} for at in opens],
-        "travel": [[round(math.dist(a, b)) for b in places] for a in places],
-        "breaks": [
-            {"opens": 34_200, "closes": 37_800, "seconds": 900},
-            {"opens": 41_400, "closes": 48_600, "seconds": 2700},
-            {"opens": 54_000, "closes": 57_600, "seconds": 900},
-        ],
-    }
-
-
-def one_way_street(count):
-    """Each stop is only in reach from the one numbered after it, so a first round takes longest."""
-    places = range(count + 1)
-    return {
-        "start": 0,
-        "end": 5,
-        "stops": [{"opens": 0, "closes": 99, "service": 0}] * count,
-        "travel": [[0 if b in (0, a, (a - 1) % (count + 1)) else 9 for b in places] for a in places],
-    }
-
-
-def plan(call, job, deadline_ms):
-    request = {"type": "plan", "call": call, "deadline_ms": deadline_ms, "job": job}
-    return json.dumps(request).encode() + b"\n"
-
-
-def accept(call):
-    return json.dumps({"type": "accept", "call": call}).encode() + b"\n"
-
-
-class Client:
-    def __init__(self, address="127.0.0.1"):
-        self.socket = socket.create_connection(("127.0.0.1", PORT), 60, source_address=(address, 0))
-        self.lines = self.socket.makefile("rb")
-        self.send = self.socket.sendall
-
-    def hang_up(self):
-        self.lines.close()
-        self.socket.close()
-
-    def reply(self):
-        return json.loads(self.lines.readline())
-
-    def until_done(self, calls=1):
-        replies = []
-        while calls:
-            replies.append(self.reply())
-            assert replies[-1]["type"] in ("update", "done"), replies[-1]
-            calls -= replies[-1]["type"] == "done"
-        return replies
-
-    def seconds_until_done(self, request):
-        began = time.monotonic()
-        self.send(request)
-        self.until_done()
-        return time.monotonic() - began
-
-
-def check_prompt(delays):
-    assert statistics.median(delays) <= USUAL_DELAY, sorted(delays)
-    assert max(delays) <= WORST_DELAY, sorted(delays)
-
-
-def check_round(job, found):
-    assert sorted(found["order"] + found["unplaced"]) == list(range(1, len(job["stops"]) + 1))
-    assert ("breaks" in found) == bool(job.get("breaks"))
-    owed, taken = list(job.get("breaks", [])), list(found.get("breaks", []))
-
-    def leaves(here, now):
-        while taken and taken[0]["at"] == here:
-            pause = owed.pop(0)
-            now = max(now, pause["opens"])
-            assert now == taken.pop(0)["begins"] <= pause["closes"]
-            now += pause["seconds"]
-        return now
-
-    now, here = job["start"], 0
-    for number, promised in zip(found["order"], found["times"], strict=True):
-        stop = job["stops"][number - 1]
-        now = max(leaves(here, now) + job["travel"][here][number], stop["opens"])
-        assert now == promised <= stop["closes"]
-        now, here = now + stop.get("service", 0), number
-    back = leaves(here, now) + job["travel"][here][0]
-    assert back == job["start"] + found["seconds"] <= job.get("end", LAST_SECOND)
-    assert not taken and all(back <= pause["closes"] for pause in owed)
-    places = [0] + found["order"] + [0]
-    assert found["driving"] == sum(job["travel"][a][b] for a, b in zip(places, places[1:]))
-
-
-def check_no_room(job, found):
-    """Checks that no unplaced stop fits between two of the round's places."""
-    travel, stops = job["travel"], [None] + job["stops"]
-    places = [0] + found["order"] + [0]
-    leaves = [job["start"]] + [at + stops[n]["service"] for n, at in zip(found["order"], found["times"])]
-    latest = job.get("end", LAST_SECOND)  # for the van to get to `after`
-    for before, after, left in reversed(list(zip(places, places[1:], leaves))):
-        for number in found["unplaced"]:
-            stop = stops[number]
-            begins = max(left + travel[before][number], stop["opens"])
-            assert begins > stop["closes"] or begins + stop["service"] + travel[number][after] > latest
-        if before:
-            latest = min(stops[before]["closes"], latest - travel[before][after] - stops[before]["service"])
-
-
-def with_rests(job, free):
-    """Takes and returns the soonest that the driver is free, by the number of breaks taken."""
-    for taken, pause in enumerate(job["breaks"]):
-        if free.get(taken, math.inf) <= pause["closes"]:
-            over = max(free[taken], pause["opens"]) + pause["seconds"]
-            free[taken + 1] = min(over, free.get(taken + 1, over))
-    return free
-
-
-def after_visit(job, free, here, number):
-    stop, drive = job["stops"][number - 1], job["travel"][here][number]
-    begins = {taken: max(at + drive, stop["opens"]) for taken, at in free.items()}
-    return with_rests(job, {n: at + stop["service"] for n, at in begins.items() if at <= stop["closes"]})
-
-
-def soonest_back(job, free, here, order):
-    for number in order:
-        free, here = after_visit(job, free, here, number), number
-        if not free:
-            return None
-    limits = [pause["closes"] for pause in job["breaks"]] + [job["end"]]
-    backs = {taken: at + job["travel"][here][0] for taken, at in free.items()}
-    return min((back for taken, back in backs.items() if back <= min(limits[taken:])), default=None)
-
-
-def check_best_placing(job, found):
-    free = with_rests(job, {0: job["start"]})
-    assert soonest_back(job, free, 0, found["order"]) == job["start"] + found["seconds"]
-
-
-def check_call(replies, call, job, reason, check_sample=check_no_room):
-    """Checks all that one call was sent, and returns how many updates it had."""
-    *updates, done = [reply for reply in replies if reply["call"] == call]
-    for number, update in enumerate(updates, 1):
-        assert (update["type"], update["number"]) == ("update", number)
-        check_round(job, update["round"])
-    for update in updates[::20] + updates[-1:]:
-        check_sample(job, update["round"])
-    scores = [(len(u["round"]["unplaced"]), u["round"]["seconds"]) for u in updates]
-    assert all(later < earlier for earlier, later in zip(scores, scores[1:]))
-    last, best = updates[-1]["round"], done["round"]
-    assert done == {**updates[-1], "type": "done", "reason": reason, "round": best}
-    if best != last:
-        check_round(job, best)
-        check_sample(job, best)
-        assert (len(best["unplaced"]), best["seconds"]) == scores[-1] and best["driving"] < last["driving"]
-    return len(updates)
-
-
-LARGEST = [town(seed, MAX_STOPS, width) for seed, width in enumerate([900, 7200, 30_000, 90_000])]
-
-
-def lateness_of_a_short_call(client):
-    return client.seconds_until_done(plan("short", town(1, 20, 900), 30)) - 0.03
+from support.client import Client, accept, plan
+from support.jobs import LARGEST, one_way_street, town, working_day
+from support.load import (
+    WORST_DELAY,
+    check_prompt,
+    crowd,
+    lateness_of_a_short_call,
+    others_who_keep_sending,
+)
+from support.model import check_best_placing, check_call
+from support.server import GRACE_PERIOD, LAST_SECOND, MAX_LINE, MAX_STOPS, running_server
 
 
 def twenty_vans_sent_before_any_reply_is_read():
@@ -304,27 +119,6 @@ def forty_dispatchers_keep_their_deadlines():
             check_call(replies, str(van), job, "deadline")
 
 
-@contextmanager
-def others_who_keep_sending(request, count):
-    """Each sends the request again as soon as its call is done or refused."""
-    finished = threading.Event()
-
-    def keep_sending(client):
-        while not finished.is_set():
-            client.send(request)
-            while (reply := client.reply())["type"] == "update":
-                pass
-            assert reply["call"] == "other", reply
-
-    with ThreadPoolExecutor(count) as pool:
-        sending = pool.map(keep_sending, [Client() for _ in range(count)])
-        try:
-            yield
-        finally:
-            finished.set()
-        list(sending)
-
-
 def no_kind_of_request_holds_up_other_dispatchers():
     no_stops = {"start": 0, "stops": [], "travel": [[0]]}
     requests = {
@@ -341,22 +135,6 @@ def no_kind_of_request_holds_up_other_dispatchers():
         with others_who_keep_sending(request, count=24):
             check_prompt([lateness_of_a_short_call(client) for _ in range(10)])
             check_prompt([lateness_of_a_short_call(Client()) for _ in range(10)])
-
-
-def crowd(count):
-    """Returns connections whose searches keep every core busy, and never find a better round."""
-    all_at_the_depot = {
-        "start": 0,
-        "stops": [{"opens": 0, "closes": 0, "service": 0}] * 200,
-        "travel": [[0] * 201] * 201,
-    }
-    requests = b"".join(plan(str(van), all_at_the_depot, 300_000) for van in range(5))
-    clients = [Client() for _ in range(count)]
-    for client in clients:
-        client.send(requests)
-        assert [client.reply()["number"] for _ in range(5)] == [1] * 5
-    time.sleep(1)  # A connection's first slices go ahead of the others'.
-    return clients
 
 
 def every_kind_of_request_is_answered_promptly_on_a_crowded_server():
@@ -507,19 +285,6 @@ def callers_who_have_hung_up_leave_their_places(room):
     for client in [Client() for _ in range(room)]:
         client.send(plan("a", job, 0))
         check_call(client.until_done(), "a", job, "deadline")
-
-
-@contextmanager
-def running_server(**settings):
-    command = [os.environ["PROGRAM"], "--listen", f"127.0.0.1:{PORT}"]
-    with open(__file__) as turn:
-        fcntl.flock(turn, fcntl.LOCK_EX)  # Scripts run side by side, and each needs all of the cores.
-        with subprocess.Popen(command, stdout=subprocess.PIPE, env=os.environ | settings) as server:
-            try:
-                assert server.stdout.readline().startswith(b"listening")
-                yield server
-            finally:
-                server.kill()
 
 
 def main():

@@ -1,64 +1,18 @@
 #!/usr/bin/env python3
 """Sends the built server more than fits in its memory, which may only get new plans refused."""
-from collections import Counter
+import json
+import socket
 
-from largest import *
-
-PLACES = range(MAX_STOPS + 1)
-
-# Its line is 3.0 MB.
-LONG_LINED = {
-    "start": 0,
-    "stops": [{"opens": 0, "closes": 86_400, "service": 60}] * MAX_STOPS,
-    "travel": [
-        [0 if a == b else LAST_SECOND if a * b and abs(a - b) > 10 else 1000 + abs(a - b) for b in PLACES]
-        for a in PLACES
-    ],
-}
-
-
-class Batch:
-    """One line that's sent many times, with a new name in place of `NAME` each time."""
-
-    def __init__(self, line, count, answers=("deadline", "busy"), after=0):
-        self.line, self.count, self.answers, self.after = line, count, answers, after
-
-
-def endings(batches, reads_after=0):
-    """Plays one caller, and counts the reasons in the last replies to her requests."""
-    client = Client()
-    began = time.monotonic()
-
-    def send():
-        for which, batch in enumerate(batches):
-            time.sleep(max(began + batch.after - time.monotonic(), 0))
-            for number in range(batch.count):
-                client.send(batch.line.replace(b"NAME", f"{which}.{number}".encode(), 1))
-
-    opened, ended = set(), {}
-    with ThreadPoolExecutor(1) as pool:
-        sending = pool.submit(send)
-        time.sleep(reads_after)
-        while len(ended) < sum(batch.count for batch in batches):
-            reply = client.reply()
-            assert reply["type"] != "goodbye" and reply["call"] not in ended, reply
-            is_first = reply["type"] == "refused" or reply["type"] == "update" and reply["number"] == 1
-            assert is_first == (reply["call"] not in opened), reply
-            opened.add(reply["call"])
-            if reply["type"] != "update":
-                assert reply["reason"] in batches[int(reply["call"].split(".")[0])].answers, reply
-                ended[reply["call"]] = reply["reason"]
-        sending.result()
-
-    client.send(accept("nobody"))  # Her connection is still open, and has no more to say.
-    assert client.reply() == {"type": "refused", "call": "nobody", "reason": "no_such_call"}
-    client.hang_up()
-    return Counter(ended.values())
-
-
-def at_once(callers):
-    with ThreadPoolExecutor(len(callers)) as pool:
-        return sum(pool.map(lambda caller: endings(*caller), callers), Counter())
+from support.client import Client, accept, plan
+from support.flood import (
+    LONG_LINED,
+    Batch,
+    at_once,
+    costly_lines,
+    whatever_callers_send_each_request_gets_its_answer,
+)
+from support.jobs import LARGEST
+from support.server import MAX_LINE, running_server
 
 
 def eight_callers_with_fifty_large_plans_each():
@@ -88,44 +42,6 @@ def twenty_of_the_longest_lines_are_taken_in_while_replies_wait():
     assert all(client.reply()["reason"] == "no_such_call" for _ in range(mistakes))
     client.until_done(20)
     client.hang_up()
-
-
-def costly_lines():
-    """Lines within the limits that each take much memory in some way, and the answers they may get."""
-
-    def van(job):
-        return plan("NAME", job, 4000), {"deadline", "busy", "too_many_calls"}
-
-    def padded(line, answers):
-        return line.rstrip().ljust(MAX_LINE - 10) + b"\n", answers
-
-    def nonsense(**fields):
-        request = plan("NAME", {"start": 0, "stops": [], "travel": [[0]]} | fields, 0)
-        return request.replace(b", ", b","), {"invalid"}
-
-    day = working_day(1, 36_000, 2000)
-    half_a_day = day | {"stops": day["stops"][:257], "travel": [row[:258] for row in day["travel"][:258]]}
-    return [
-        van(LONG_LINED),
-        van(day),
-        van(half_a_day),
-        padded(*van(day)),
-        padded(accept("NAME"), {"no_such_call"}),
-        nonsense(travel=[[0]] * (MAX_LINE // 4 - 100)),
-        nonsense(travel=[[0] * (MAX_LINE // 2 - 100)]),
-        nonsense(**{"n" * (MAX_LINE - 200): 0}),
-    ]
-
-
-def whatever_callers_send_each_request_gets_its_answer(seed, room, lines):
-    rng = random.Random(seed)
-    callers = []
-    for _ in range(room):
-        batches = [Batch(line, rng.randint(30, 60), answers) for line, answers in rng.sample(lines[:4], 2)]
-        batches += [Batch(line, rng.randint(1, 8), answers) for line, answers in rng.sample(lines[3:], 3)]
-        callers.append((batches, rng.choice([0, 0, 1, 3])))
-    with running_server(STET_MEMORY=f"{64 * room}M"):
-        assert at_once(callers)["deadline"] >= 20
 
 
 def main():

@@ -1,17 +1,12 @@
 #!/usr/bin/env python3
 """Checks that a dispatcher's share of the search doesn't depend on who else is at her address."""
-from largest import *
+import random
+import statistics
+from concurrent.futures import ThreadPoolExecutor
 
-
-def scattered():
-    rng = random.Random(1)
-    places = [(rng.randrange(900), rng.randrange(900)) for _ in range(MAX_STOPS + 1)]
-    return {
-        "start": 0,
-        "end": 28_800,
-        "stops": [{"opens": 0, "closes": 28_800, "service": 30}] * MAX_STOPS,
-        "travel": [[round(math.dist(a, b)) for b in places] for a in places],
-    }
+from support.client import Client, plan
+from support.jobs import scattered
+from support.server import running_server
 
 
 def last_numbers(offices, deadline_ms):
