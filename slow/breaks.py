@@ -1,5 +1,5 @@
 #!/usr/bin/env python3
-"""Checks of the largest jobs with breaks, which would make test/largest.py too slow.
+"""Checks of the largest jobs with breaks, which would make the scripts in test/ too slow.
 
 After `stet build`, run: PROGRAM=tmp/main PORT=9000 slow/breaks.py
 """

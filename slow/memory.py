@@ -1,5 +1,5 @@
 #!/usr/bin/env python3
-"""More draws of test/memory.py's callers, on larger servers, and the worst mix that we know of.
+"""More draws of test/memory_mixes.py, on larger servers, and the worst mix that we know of.
 
 After `stet build`, run: PROGRAM=tmp/main PORT=9000 slow/memory.py
 """

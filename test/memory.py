@@ -4,15 +4,26 @@ import json
 import socket
 
 from support.client import Client, accept, plan
-from support.flood import (
-    LONG_LINED,
-    Batch,
-    at_once,
-    costly_lines,
-    whatever_callers_send_each_request_gets_its_answer,
-)
+from support.flood import LONG_LINED, Batch, at_once
 from support.jobs import LARGEST
+from support.model import check_call
 from support.server import MAX_LINE, running_server
+
+
+def running_out_of_memory_only_refuses_new_calls():
+    client = Client()
+    replies = []
+    for van in range(100):
+        client.send(plan(str(van), LARGEST[0], 300_000))
+        replies.append(client.reply())
+        while replies[-1]["call"] != str(van):
+            replies.append(client.reply())
+        if replies[-1]["type"] == "refused":
+            break
+    assert van >= 20 and replies[-1] == {"type": "refused", "call": str(van), "reason": "busy"}
+
+    client.send(accept("0"))
+    check_call(replies + client.until_done(), "0", LARGEST[0], "accepted")
 
 
 def eight_callers_with_fifty_large_plans_each():
@@ -44,17 +55,12 @@ def twenty_of_the_longest_lines_are_taken_in_while_replies_wait():
     client.hang_up()
 
 
-def main():
-    lines = costly_lines()
-    for seed, room in enumerate([2, 4]):
-        whatever_callers_send_each_request_gets_its_answer(seed, room, lines)
+if __name__ == "__main__":
+    with running_server(STET_MEMORY="128M"):
+        running_out_of_memory_only_refuses_new_calls()
 
     with running_server(STET_MEMORY="512M"):
         eight_callers_with_fifty_large_plans_each()
         callers_who_wait_before_they_read()
         eight_callers_with_twenty_large_plans_each_fit()
         twenty_of_the_longest_lines_are_taken_in_while_replies_wait()
-
-
-if __name__ == "__main__":
-    main()

@@ -1,12 +1,43 @@
 #!/usr/bin/env python3
-"""Checks that a dispatcher's share of the search doesn't depend on who else is at her address."""
+"""Checks that connections get equal shares of the search, whatever they send and from wherever."""
 import random
 import statistics
+import time
 from concurrent.futures import ThreadPoolExecutor
 
-from support.client import Client, plan
-from support.jobs import scattered
+from support.client import Client, accept, plan
+from support.jobs import LARGEST, scattered, town
+from support.load import crowd
 from support.server import running_server
+
+
+def connections_take_equal_turns():
+    clients = crowd(100)
+    vans = b"".join(plan(f"van {van}", LARGEST[1], 3000) for van in range(4))
+    no_stops = town(1, 0, 900)
+
+    # What each dispatcher also sends, at once and then every 30 ms.
+    habits = {
+        "nothing": [],
+        "staggered deadlines": [b"".join(plan(f"short {n}", no_stops, 30 * n) for n in range(90))],
+        "short calls": [plan(f"short {n}", no_stops, 10) for n in range(90)],
+        "accepted calls": [plan("short", no_stops, 9000), accept("short")] * 45,
+        "mistakes": [accept("nobody")] * 90,
+        "a slow line": [b" "] * 89 + [accept("nobody")],
+    }
+
+    def rounds_found(client, habit):
+        client.send(b"".join(accept(str(van)) for van in range(5)) + vans)
+        for message in habit:
+            client.send(message)
+            time.sleep(0.03)
+        while (reply := client.reply())["call"] != "van 0" or reply["type"] != "done":
+            pass
+        return reply["number"]
+
+    with ThreadPoolExecutor(len(habits)) as pool:
+        found = dict(zip(habits, pool.map(rounds_found, clients, habits.values())))
+    assert 1 < max(found.values()) <= 2 * min(found.values()), found
 
 
 def last_numbers(offices, deadline_ms):
@@ -40,6 +71,9 @@ def so_does_every_office_however_the_dispatchers_are_spread(seed):
 
 
 if __name__ == "__main__":
+    with running_server(STET_MEMORY="8G"):
+        connections_take_equal_turns()
+
     with running_server(STET_MEMORY="4G"):
         an_office_of_ten_gets_as_far_as_ten_with_their_own_addresses()
         for seed in range(3):
