@@ -4,10 +4,12 @@ import json
 import socket
 
 from support.client import Client, accept, plan
-from support.flood import LONG_LINED, Batch, at_once
-from support.jobs import LARGEST
+from support.flood import Batch, at_once
+from support.jobs import LARGEST, long_lined
 from support.model import check_call
 from support.server import MAX_LINE, running_server
+
+LONG_LINED = long_lined()
 
 
 def running_out_of_memory_only_refuses_new_calls():

@@ -6,7 +6,7 @@ import time
 from concurrent.futures import ThreadPoolExecutor
 
 from support.client import Client, accept, plan
-from support.jobs import LARGEST, scattered, town
+from support.jobs import LARGEST, open_all_day, town
 from support.load import crowd
 from support.server import running_server
 
@@ -42,7 +42,7 @@ def connections_take_equal_turns():
 
 def last_numbers(offices, deadline_ms):
     """Each office has an address, and this many dispatchers. Returns how far each one's vans got."""
-    vans = b"".join(plan(str(van), scattered(), deadline_ms) for van in range(4))
+    vans = b"".join(plan(str(van), open_all_day(), deadline_ms) for van in range(4))
     clients = [Client(f"127.0.0.{2 + at}") for at, size in enumerate(offices) for _ in range(size)]
 
     def dispatch(client):

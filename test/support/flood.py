@@ -5,20 +5,8 @@ from collections import Counter
 from concurrent.futures import ThreadPoolExecutor
 
 from support.client import Client, accept, plan
-from support.jobs import working_day
-from support.server import LAST_SECOND, MAX_LINE, MAX_STOPS, running_server
-
-PLACES = range(MAX_STOPS + 1)
-
-# Its line is 3.0 MB.
-LONG_LINED = {
-    "start": 0,
-    "stops": [{"opens": 0, "closes": 86_400, "service": 60}] * MAX_STOPS,
-    "travel": [
-        [0 if a == b else LAST_SECOND if a * b and abs(a - b) > 10 else 1000 + abs(a - b) for b in PLACES]
-        for a in PLACES
-    ],
-}
+from support.jobs import first_stops, long_lined, working_day
+from support.server import MAX_LINE, running_server
 
 
 class Batch:
@@ -65,26 +53,30 @@ def at_once(callers):
         return sum(pool.map(lambda caller: endings(*caller), callers), Counter())
 
 
-def costly_lines():
-    """Lines within the limits that each take much memory in some way, and the answers they may get."""
+# From here on, a line is within the limits, and comes paired with the answers that it may get.
+def van(job):
+    return plan("NAME", job, 4000), {"deadline", "busy", "too_many_calls"}
 
-    def van(job):
-        return plan("NAME", job, 4000), {"deadline", "busy", "too_many_calls"}
 
-    def padded(line, answers):
-        return line.rstrip().ljust(MAX_LINE - 10) + b"\n", answers
+def padded(line, answers):
+    return line.rstrip().ljust(MAX_LINE - 10) + b"\n", answers
 
-    def nonsense(**fields):
-        request = plan("NAME", {"start": 0, "stops": [], "travel": [[0]]} | fields, 0)
-        return request.replace(b", ", b","), {"invalid"}
 
+def nonsense(**fields):
+    request = plan("NAME", {"start": 0, "stops": [], "travel": [[0]]} | fields, 0)
+    return request.replace(b", ", b","), {"invalid"}
+
+
+def costly_plans():
+    """Plans whose calls hold much memory for as long as they're open."""
     day = working_day(1, 36_000, 2000)
-    half_a_day = day | {"stops": day["stops"][:257], "travel": [row[:258] for row in day["travel"][:258]]}
+    return [van(long_lined()), van(day), van(first_stops(day, 257)), padded(*van(day))]
+
+
+def longest_lines():
+    """Lines of nearly 4 MiB, which take much memory while they're read and parsed."""
     return [
-        van(LONG_LINED),
-        van(day),
-        van(half_a_day),
-        padded(*van(day)),
+        padded(*van(working_day(1, 36_000, 2000))),
         padded(accept("NAME"), {"no_such_call"}),
         nonsense(travel=[[0]] * (MAX_LINE // 4 - 100)),
         nonsense(travel=[[0] * (MAX_LINE // 2 - 100)]),
@@ -92,12 +84,14 @@ def costly_lines():
     ]
 
 
-def whatever_callers_send_each_request_gets_its_answer(seed, room, lines):
+def whatever_callers_send_each_request_gets_its_answer(seed, room):
+    """Fills a server that has `room` connections. Each sends many plans, and then some long lines."""
     rng = random.Random(seed)
-    callers = []
-    for _ in range(room):
-        batches = [Batch(line, rng.randint(30, 60), answers) for line, answers in rng.sample(lines[:4], 2)]
-        batches += [Batch(line, rng.randint(1, 8), answers) for line, answers in rng.sample(lines[3:], 3)]
-        callers.append((batches, rng.choice([0, 0, 1, 3])))
     with running_server(STET_MEMORY=f"{64 * room}M"):
+        plans, longest = costly_plans(), longest_lines()
+        callers = []
+        for _ in range(room):
+            batches = [Batch(line, rng.randint(30, 60), answers) for line, answers in rng.sample(plans, 2)]
+            batches += [Batch(line, rng.randint(1, 8), answers) for line, answers in rng.sample(longest, 3)]
+            callers.append((batches, rng.choice([0, 0, 1, 3])))
         assert at_once(callers)["deadline"] >= 20
