@@ -76,5 +76,9 @@ if __name__ == "__main__":
 
     with running_server(STET_MEMORY="4G"):
         an_office_of_ten_gets_as_far_as_ten_with_their_own_addresses()
+
+        # On an idle server, whoever has her plans taken up first has every core to herself until the
+        # others' are. That head start has nothing to do with her address, but can sway a small office.
+        bystanders = crowd(8)
         for seed in range(3):
             so_does_every_office_however_the_dispatchers_are_spread(seed)
