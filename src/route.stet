@@ -18,8 +18,9 @@ pub type Route {
   timetable: Timetable? = none,  // none if the job has no breaks
   pub readonly unplaced: List<Int>,
 
-  // In choosing a slot, a move or a reversal, it counts for nothing to be back before this.
-  pub soon_enough: Int = 0,
+  // In choosing a slot, a move or a reversal, it counts for nothing to be back before this. Only
+  // `draft` sets it, so it stays the same for that route and its copies.
+  pub readonly soon_enough: Int = 0,
 }
 
 // What the search keeps low. A late window often fixes when the van gets back, whatever comes
@@ -53,6 +54,9 @@ pub fn Route.new(job: Job) -> Route {
   route.fill(job)
   route
 }
+
+// Returns a copy to make changes in, with its own `soon_enough`.
+pub fn Route.draft(self, soon_enough: Int) -> Route { Route { ..self, soon_enough } }
 
 pub fn Route.order(self) -> [Int] { @places[1..@places.size - 1] }
 
@@ -378,7 +382,7 @@ fn Route.rearrange(edit self, job: Job, take places: List<Int>, busy: Int) {
 pub fn Route.take_out(edit self, job: Job, from: Int, length: Int) {
   proved require @is_sound(job), from >= 0, length >= 1, from + length <= @order().size
   claim never panics
-  claim @is_sound(job)
+  claim @is_sound(job) and @order().size <= (old self).order().size
 
   if @heads[from].then(job, @tails[from + length + 1]) is none { return }
   if @timetable is some(times) {

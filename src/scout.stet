@@ -14,13 +14,14 @@ pub type Scout { pub readonly route: Route, patience: Size, idle_steps: Size = 0
 pub spec fn Scout.is_for(self, job: Job) -> Bool { @route.is_sound(job) and @route.is_full(job) }
 
 // Builds a new route around one of the stops that `home` leaves out. The scout gives up on it after
-// `patience` steps without serving more stops, or at once if it's much like `home`.
+// `patience` steps without serving more stops, or at once if it's much like `home`. It takes
+// over `home`'s `soon_enough` and keeps that to the end, whatever the search aims at meanwhile.
 pub fn Scout.new(job: Job, home: Route, patience: Size, edit rng: random.Rng) -> Scout {
   proved require home.is_sound(job), not home.unplaced.is_empty()
   claim never panics
   claim result.is_for(job)
 
-  var route = copy home
+  var route = home.draft(home.soon_enough)
   if not home.order().is_empty() { route.take_out(job, 0, home.order().size) }
   route.fill_around(job, home.unplaced[rng.below(home.unplaced.size)])
   new_stops = route.order().count(stop => home.unplaced.has(stop))
@@ -36,7 +37,7 @@ pub fn Scout.step(edit self, job: Job, edit rng: random.Rng) {
   claim @is_for(job)
 
   var trial = copy @route
-  _ = shake(job, edit trial, :small, random_slots: 0, edit rng)
+  _ = shake(job, edit trial, :scouting, random_slots: 0, edit rng)
   @idle_steps = if trial.unplaced.size < @route.unplaced.size { 0 } else { @idle_steps + 1 }
   if (trial.unplaced.size, trial.cost()) <= (@route.unplaced.size, @route.cost()) { @route = trial }
 }

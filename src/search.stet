@@ -8,7 +8,8 @@ import ./route {
   sound_route_knows_its_time,
 }
 import ./scout { Scout }
-import ./shake { Reach, shake }
+import ./shake { shake }
+import ./tactic { Tactic, refill_effort, step_effort }
 import ./timing { back_at }
 
 const most_random_slots = 4
@@ -20,8 +21,7 @@ const cooling_steps_per_stop = 30
 const stuck_after = 20
 const patience = 30
 
-// Work is counted and not timed, so that it's repeatable. A unit is about one slot tried for a
-// stop.
+// In the units of tactic.stet.
 const slice_effort = 400_000
 
 // A step takes about this many times as long if the job has breaks.
@@ -38,20 +38,14 @@ const scout_after = 30
 const scout_patience = 20
 const steps_per_scout_patience = 256
 
-type Tactic = small_shake | wide_shake | scouting
-
-// The work that has gone into each tactic.
-data Effort { small_shakes: Size = 0, wide_shakes: Size = 0, scouting: Size = 0 }
-
-// A route to consider. `refilled` is how many stops were taken out of it, if that's more than a
-// few.
-data Trial { route: Route, refilled: Int = 0 }
+// A route to consider, and the effort that it took to make.
+data Trial { route: Route, effort: Int }
 
 pub type Search {
   current: Route,  // where the next step starts, which may be worse than the best so far
   scout: Scout? = none,
   best: Rank,
-  effort: Effort = Effort {},
+  effort: [Size; 3] = [0; 3],  // what has gone into each Tactic
   rng: random.Rng,
   pub readonly steps: Size = 0,
   steps_since_update: Size = 0,  // since it last served more stops or got the van back sooner
@@ -104,16 +98,20 @@ pub fn Search.run_slice(edit self, job: Job) -> List<List<Int>> {
   claim @is_for(job) and every order in result { is_fit_to_send(job, order) }
 
   slowdown = if job.breaks.is_empty() { 1 } else { slowdown_with_breaks }
-  limit = @effort.total() + slice_effort / slowdown
+  limit = @total_effort() + slice_effort / slowdown
   var found = List<List<Int>>()
-  while @effort.total() < limit and not @is_exhausted(job) {
+  while @total_effort() < limit and not @is_exhausted(job) {
     if @step(job) is some(order) { found.push(order) }
   }
 
   found
 }
 
-inline fn Effort.total(self) -> Int { @small_shakes + @wide_shakes + @scouting }
+inline fn Search.effort_on(self, tactic: Tactic) -> Size { @effort[Int(tactic)] }
+
+inline fn Search.total_effort(self) -> Int {
+  @effort_on(:small_shake) + @effort_on(:wide_shake) + @effort_on(:scouting)
+}
 
 // Tries one more route, and returns its order if it's the best so far.
 fn Search.step(edit self, job: Job) -> List<Int>? {
@@ -122,13 +120,8 @@ fn Search.step(edit self, job: Job) -> List<Int>? {
   claim @is_for(job) and if result is some(order) { is_fit_to_send(job, order) }
 
   tactic = @next_tactic()
-  Trial { route: trial, refilled } = @trial(job, tactic)
-  effort = (trial.order().size + 10) * (trial.unplaced.size + 40 + 3 * refilled)
-  match tactic {
-    :small_shake => @effort.small_shakes += effort
-    :wide_shake => @effort.wide_shakes += effort
-    :scouting => @effort.scouting += effort
-  }
+  Trial { route: trial, effort } = @trial(job, tactic)
+  @effort[Int(tactic)] += effort
 
   // These turn what's known of a route into what's promised of its order.
   proof sound_route_has_good_order(job, trial)
@@ -171,14 +164,20 @@ fn Search.aims_at_driving(self, job: Job) -> Bool {
   @steps_since_update >= cycle and (@steps / cycle) % 2 == 1
 }
 
+// For the next shake, which chooses its changes by their costs without breaks. If a break settles
+// when the van gets back, that would spend driving on time that the van only waits away.
+fn Search.soon_enough(self, job: Job) -> Int {
+  if not job.breaks.is_empty() and @aims_at_driving(job) { @best.back_at } else { 0 }
+}
+
 // Scouts wait until updates slow down. Before that, one in the search's own district could take
 // over just by its head start, and end up with fewer stops.
 fn Search.next_tactic(self) -> Tactic {
-  share = @effort.small_shakes / small_shakes_share
+  share = @effort_on(:small_shake) / small_shakes_share
   may_scout = @steps_since_update >= scout_after and not @current.unplaced.is_empty()
-  if may_scout and @effort.scouting < share {
+  if may_scout and @effort_on(:scouting) < share {
     :scouting
-  } else if @effort.wide_shakes < share {
+  } else if @effort_on(:wide_shake) < share {
     :wide_shake
   } else {
     :small_shake
@@ -191,40 +190,44 @@ fn Search.trial(edit self, job: Job, tactic: Tactic) -> Trial {
   claim result.route.is_sound(job) and result.route.is_full(job) and @is_for(job)
 
   match tactic {
-    :small_shake => @shaken(job, :small)
-    :wide_shake => @shaken(job, :wide)
+    :small_shake => @small_shake(job)
+    :wide_shake => @wide_shake(job)
     :scouting => @scouted(job)
   }
 }
 
-fn Search.shaken(edit self, job: Job, reach: Reach) -> Trial {
+// A refill puts each stop in its cheapest slot, and some rounds can't be reached that way. Trying
+// other slots mostly wastes the step, so here it's the last resort. A slot's cost leaves the breaks
+// out, so with those it can take several stops that are out of their cheapest slots.
+fn Search.small_shake(edit self, job: Job) -> Trial {
   proved require @is_for(job), job.stops.size > 0
   claim never panics
   claim result.route.is_sound(job) and result.route.is_full(job) and @is_for(job)
 
-  var route = copy @current
-
-  // Changes are chosen by their costs without breaks. If a break settles when the van gets back,
-  // that would spend driving on time that the van only waits away.
-  route.soon_enough = if not job.breaks.is_empty() and @aims_at_driving(job) {
-    @best.back_at
-  } else {
-    0
-  }
-
-  // A refill puts each stop in its cheapest slot, and some rounds can't be reached that way. Trying
-  // other slots mostly wastes the step, so for a small shake it's the last resort. A slot's cost
-  // leaves the breaks out, so with those it can take several stops that are out of their cheapest
-  // slots.
   var random_slots = 0
-  if reach == :wide {
-    if @rng.chance(random_slot_chance) { random_slots = @rng.between(1, most_random_slots) }
-  } else if @is_stuck(job) {
+  if @is_stuck(job) {
     random_slots = if job.breaks.is_empty() { 1 } else { @rng.between(1, most_random_slots) }
   }
 
-  cut_out = shake(job, edit route, reach, random_slots, edit @rng)
-  Trial { route, refilled: if reach == :wide { cut_out } else { 0 } }
+  var route = @current.draft(@soon_enough(job))
+  _ = shake(job, edit route, :small_shake, random_slots, edit @rng)
+  effort = step_effort(job, route)
+  Trial { route, effort }
+}
+
+fn Search.wide_shake(edit self, job: Job) -> Trial {
+  proved require @is_for(job), job.stops.size > 0
+  claim never panics
+  claim result.route.is_sound(job) and result.route.is_full(job) and @is_for(job)
+
+  var random_slots = 0
+  if @rng.chance(random_slot_chance) { random_slots = @rng.between(1, most_random_slots) }
+
+  var route = @current.draft(@soon_enough(job))
+  proof sound_route_counts_its_stops(job, route)
+  cut_out = shake(job, edit route, :wide_shake, random_slots, edit @rng)
+  effort = refill_effort(job, route, cut_out)
+  Trial { route, effort }
 }
 
 // Returns the scout's route after one more step, or a new scout's. Later scouts are more patient,
@@ -236,12 +239,13 @@ fn Search.scouted(edit self, job: Job) -> Trial {
 
   if edit @scout is some(scout) and not scout.has_given_up() {
     scout.step(job, edit @rng)
-    return Trial { route: scout.route }
+    return Trial { route: scout.route, effort: step_effort(job, scout.route) }
   }
 
   scout = Scout.new(job, @current, scout_patience + @steps / steps_per_scout_patience, edit @rng)
   @scout = scout
-  Trial { route: scout.route, refilled: scout.route.order().size }
+  proof sound_route_counts_its_stops(job, scout.route)
+  Trial { route: scout.route, effort: refill_effort(job, scout.route, scout.route.order().size) }
 }
 
 // Simulated annealing: a trial may be worse by up to the time that an average stop takes. That

@@ -3,12 +3,9 @@
 import random
 import ./job { Job, Seconds }
 import ./route { Route }
+import ./tactic { Tactic }
 
 const longest_small_cut = 10
-
-// A small cut takes out a few stops. A wide one takes out whole addresses or villages, however many
-// stops they have, since leaving one stop there would save no driving.
-pub type Reach = small | wide
 
 data Cut { from: Int, length: Int }
 
@@ -17,21 +14,24 @@ data Cut { from: Int, length: Int }
 pub fn shake(
   job: Job,
   edit route: Route,
-  reach: Reach,
+  tactic: Tactic,
   random_slots: Int,
   edit rng: random.Rng,
 ) -> Int {
   proved require route.is_sound(job)
   claim never panics
   claim route.is_sound(job) and route.is_full(job)
+  claim 0 <= result <= (old route).order().size
 
   served = route.order().size
   var touched = List<Int>()
   for _ in 0..=rng.below(3) {
+    invariant route.is_sound(job) and route.order().size <= served
+
     if route.order().is_empty() { break }
-    Cut { from, length } = match reach {
-      :small => small_cut(route.order().size, edit rng)
-      :wide => wide_cut(route.legs(job), edit rng)
+    Cut { from, length } = match tactic {
+      :small_shake | :scouting => small_cut(route.order().size, edit rng)
+      :wide_shake => wide_cut(route.legs(job), edit rng)
     }
 
     touched.push(route.order()[from])
