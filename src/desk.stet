@@ -2,7 +2,7 @@
 // the replies to send.
 import ./call { Call, best_of }
 import ./job { Job }
-import ./protocol { CallId, Ending, Plan, Refusal, Refused, Reply }
+import ./protocol { CallId, Ending, Plan, Reply, refusal }
 import ./round { is_fit_to_send }
 import ./search { Search }
 import ./share { Share, most_credit }
@@ -50,12 +50,6 @@ pub spec fn Desk.has_call(self, id: CallId) -> Bool {
 }
 
 fn Desk.position(self, id: CallId) -> Int? { @open.find_where(open => open.call.id == id) }
-
-fn refusal(call: CallId, reason: Refusal) -> Reply {
-  claim result is :refused(refused) and refused.call == call and refused.reason == reason
-
-  :refused(Refused { call, reason })
-}
 
 // Opens a call, and returns its first round.
 pub fn Desk.plan(edit self, take plan: Plan, now: MonotonicTime) -> Reply {

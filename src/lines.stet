@@ -1,20 +1,23 @@
 // Reads lines without waiting for the end of one, so that the open calls carry on while a large
 // request is arriving.
+//
+// Input is in three places, from the oldest to the newest: the line that's being gathered, the
+// connection's buffer, and the backlog.
+import net
 import tasks
 import server/listener
 import ./backlog { Backlog }
-import ./memory
 import ./protocol { max_line_size }
 
-const never_woken = tasks.Notify.new()
+// An unfinished line is moved out of the connection's buffer once it's this long, or the buffer
+// would grow to twice the line's size and stay so.
+pub const buffer_limit = 64 << 10
 
-// In the order that it came, the input is `begun`, the connection's buffer, and then the backlog.
-// A long line is gathered in `begun`, or the buffer would grow to twice its size and stay so.
 pub type Lines {
-  begun: List<u8> = [],
+  gathered: List<u8> = [],
+  gathered_at: MonotonicTime? = none,  // when that last grew, if it's waiting for the rest
   scanned: Size = 0,  // This many bytes of the connection's buffer are known to have no newline.
   backlog: Backlog = Backlog.new(),
-  grew_at: MonotonicTime? = none,  // when `begun` last grew
   pub readonly has_ended: Bool = false,
 }
 
@@ -22,53 +25,59 @@ pub fn Lines.new() -> Lines { Lines {} }
 
 pub fn Lines.has_backlog(self) -> Bool { not @backlog.is_empty() }
 
-// Takes the next line, if all of it has arrived. The last one needs no newline.
+// Takes the next line, if all of it has arrived.
 pub fn Lines.next(edit self, edit connection: listener.Connection) -> List<u8>?
     fails listener.EndReason {
-  buffered = connection.buffered()
-  @scanned += buffered[@scanned..].find_or_end('\n')
-  size = @begun.size + @scanned
-  if size > max_line_size { fail :too_long }
-  is_whole = @scanned < buffered.size or (@has_ended and size > 0)
-  if not is_whole and @backlog.is_empty() and @scanned < memory.short_line { return none }
-
-  @begun.extend(buffered[..@scanned])
-  connection.skip(@scanned + 1)
-  @scanned = 0
-  if is_whole or @finish_from_backlog() { replace(edit @begun, []) } else { none }
-}
-
-// Returns whether the backlog had the rest of the line.
-fn Lines.finish_from_backlog(edit self) -> Bool fails listener.EndReason {
-  while not @backlog.is_empty() {
-    is_whole = @backlog.move_to(edit @begun)
-    if @begun.size > max_line_size { fail :too_long }
-    if is_whole { return true }
+  if @scan_for_end(connection.buffered()) {
+    @gather_scanned(edit connection)
+    return @take_line()
   }
 
-  @grew_at = Clock.monotonic()
-  false
+  if @scanned < buffer_limit and not @has_backlog() { return none }
+
+  @gather_scanned(edit connection)
+  while @has_backlog() {
+    has_newline = @backlog.move_to(edit @gathered)
+    check_size(@gathered.size)
+    if has_newline { return @take_line() }
+  }
+
+  @gathered_at = Clock.monotonic()
+  none
 }
 
-// Sends at once, and goes on taking in input for as long as that has to wait for the client.
-pub fn Lines.send(edit self, edit connection: listener.Connection, text: Str) {
-  socket = connection.socket
-  tasks.cancel_when_with(
-    edit @backlog,
-    () => {
-      connection.send(text)
-      connection.flush()
-    },
-    backlog => backlog.fill(socket),
-  )
+// Returns whether the line ends in the buffer. The last line needs no newline.
+fn Lines.scan_for_end(edit self, buffered: [u8]) -> Bool fails listener.EndReason {
+  @scanned += buffered[@scanned..].find_or_end('\n')
+  size = @gathered.size + @scanned
+  check_size(size)
+  has_newline = @scanned < buffered.size
+  has_newline or (@has_ended and size > 0)
 }
 
-// Returns whether there's more input to look at, after waiting at most this long for some.
-pub fn Lines.wait(edit self, edit connection: listener.Connection, timeout: Duration) -> Bool {
-  @wait_or(edit connection, never_woken, timeout, () => false)
+fn check_size(line_size: Int) fails listener.EndReason {
+  if line_size > max_line_size { fail :too_long }
 }
 
-// Like `wait`, but it also stops once `test` is true, which it asks after each wake of `key`.
+// Also drops the newline, if there is one.
+fn Lines.gather_scanned(edit self, edit connection: listener.Connection) {
+  @gathered.extend(connection.buffered()[..@scanned])
+  connection.skip(@scanned + 1)
+  @scanned = 0
+}
+
+fn Lines.take_line(edit self) -> List<u8> {
+  @gathered_at = none
+  replace(edit @gathered, [])
+}
+
+// Takes input into the backlog for as long as `work` has to wait.
+pub fn Lines.read_ahead_during(edit self, socket: net.ConnId, work: fn() fails listener.EndReason) {
+  tasks.cancel_when_with(edit @backlog, work, backlog => backlog.fill(socket))
+}
+
+// Waits at most this long for more input, or until `test` is true, which it asks after each wake of
+// `key`. Returns whether there's more input to look at.
 pub fn Lines.wait_or(
   edit self,
   edit connection: listener.Connection,
@@ -87,10 +96,13 @@ pub fn Lines.wait_or(
     return true
   }
 
-  // The listener only times the silence in a line of which it holds a part.
-  if not @begun.is_empty() and connection.buffered_size() == 0 and @grew_at is some(at) {
-    if Clock.monotonic() - at >= connection.idle_timeout { fail listener.EndReason.idle }
-  }
-
+  if @has_stalled(connection) { fail listener.EndReason.idle }
   event is :input
+}
+
+// Whether she has been silent for too long in the middle of a line. The listener times that itself
+// while its buffer has a part of the line, but it can't know of one that has all been gathered.
+fn Lines.has_stalled(self, connection: listener.Connection) -> Bool {
+  since = @gathered_at else return false
+  connection.buffered_size() == 0 and Clock.monotonic() - since >= connection.idle_timeout
 }

@@ -7,7 +7,7 @@ import ./client {
   small_round,
 }
 import ./job { Job }
-import ./memory
+import ./lines
 import ./model
 import ./samples { town }
 import ./search { Search }
@@ -293,7 +293,7 @@ test "a client who waits for a deadline isn't idle until a minute after it" {
 
 test "a client who stops in the middle of a line is closed" {
   with_server(() => {
-    size = each(7, memory.short_line, 100_000)
+    size = each(7, lines.buffer_limit, 100_000)
     _ = send("ann", plan("a", deadline_ms: 90_000))
     _ = send("ann", `{"type"`.pad_start(size))
     wait(61s)

@@ -12,8 +12,10 @@ pub const per_connection = 32 << 20
 // That's room for twenty of the largest jobs on every connection, with a tenth to spare.
 const shared_percent = 37
 
-// The largest job takes a quarter of this, and a short line can't take as much.
+// The largest job takes a quarter of this.
 pub const for_parsing = 4 << 20
-pub const short_line = 64 << 10
+
+// A line of nonsense can take twelve times its size to parse, so one this short needs no limit.
+pub const safe_to_parse = 64 << 10
 
 pub fn has_room() -> Bool { not serving.lasts_past(shared_percent, 0) }

@@ -9,7 +9,7 @@ pub const max_line_size = 4 << 20
 // The caller's name for a call.
 pub type CallId = Text where 1 <= it.size <= 200
 
-// How long the caller can wait, from when the server reads her request.
+// How long the caller can wait, from when the server takes up her request.
 pub type DeadlineMs = Int where 0 <= it <= 300_000
 
 pub type Request = plan(Plan) | accept(Accept)
@@ -30,8 +30,14 @@ pub type Refusal = invalid | call_in_use | no_such_call | too_many_calls | busy
 // Why the server is closing a connection.
 pub type Farewell = bad_line | line_too_long | full | idle | shutdown
 
+pub fn refusal(call: CallId, reason: Refusal, detail: Text? = none) -> Reply {
+  claim result is :refused(refused) and refused.call == call and refused.reason == reason
+
+  :refused(Refused { call, reason, detail })
+}
+
 // A line that isn't a request. If it names a call, just that request is refused.
-pub data BadLine { call: CallId?, reason: Refusal = :invalid, detail: Text? = none }
+pub data BadLine { call: CallId?, detail: Text }
 
 pub fn parse_request(line: [u8]) -> Request fails BadLine {
   json.decode_strict<Request>(line) catch e {
@@ -39,16 +45,11 @@ pub fn parse_request(line: [u8]) -> Request fails BadLine {
   }
 }
 
-// For a line whose parsing ran out of memory. Unless the whole server was short of it, the line
-// holds far more than any request can.
-pub fn too_large(line: [u8], is_server_short: Bool) -> BadLine {
-  call = named_call(line)
-  if is_server_short { return BadLine { call, reason: :busy } }
-  BadLine { call, detail: "the job is too large: a van can have at most 500 stops" }
-}
+// The detail for a line that holds far more than any request can.
+pub const too_large = "the job is too large: a van can have at most 500 stops"
 
 data Named is Json { call: CallId }
 
-fn named_call(line: [u8]) -> CallId? { json.try_decode<Named>(try line.utf8())?.call }
+pub fn named_call(line: [u8]) -> CallId? { json.try_decode<Named>(try line.utf8())?.call }
 
 pub fn Reply.line(self) -> Text { json.encode(self) + "\n" }

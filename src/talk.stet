@@ -10,18 +10,29 @@ import ./desk { Desk }
 import ./helpers { Helpers, Turn }
 import ./lines { Lines }
 import ./memory
-import ./protocol { Farewell, Goodbye, Refused, Reply }
+import ./protocol { BadLine, CallId, Farewell, Goodbye, Reply, refusal }
 
 // A shutdown doesn't end the wait for a deadline, so the loop wakes this often to look for one.
 const longest_rest = 250ms
+
+// No caller should get near these. They're there so that a bug ends one connection and not the
+// server. The 10 s without a pause is the listener's default, and the slowest request takes 0.3 s.
+// The memory is sixteen times what a connection is expected to need.
+const backstop = tasks.Limits { cpu: :per_slice(10s), memory: 512 << 20 }
 
 pub const options: listener.Options = listener.Options {
   shutdown_timeout: 4s,
   queues_new_callers: false,  // In line behind others' long requests, she could wait for seconds.
   files_per_connection: 0,
   memory_per_connection: memory.per_connection,
-  limits: tasks.Limits { cpu: :per_slice(10s), memory: 512 << 20 },
+  limits: backstop,
 }
+
+// A line that names no call, so it can't be refused. The client may be speaking another protocol.
+type NamelessLine {}
+
+// The server had no memory to parse a line, which may well have been a good one.
+data ShortOfMemory { call: CallId? }
 
 pub fn handle_connection(edit connection: listener.Connection) fails listener.EndReason {
   // The runtime gives equal turns to tenants, and the listener makes one tenant of each address. A
@@ -35,7 +46,7 @@ pub fn handle_connection(edit connection: listener.Connection) fails listener.En
     connection.mark_idle()
     match e {
       listener.EndReason(reason) => fail reason
-      protocol.BadLine(_) => connection.send(goodbye(:bad_line))
+      NamelessLine(_) => connection.send(goodbye(:bad_line))
     }
   }
 }
@@ -64,44 +75,64 @@ fn serve(edit connection: listener.Connection, edit input: Lines, edit desk: Des
       if listener.is_draining() { fail listener.EndReason.draining }
       if input.has_ended { desk.end_requests(Clock.monotonic()) }
       if Helpers.is_over() {
-        if input.wait(edit connection, 0s) { continue }  // Requests come before more searching.
+        // Requests come before more searching.
+        if wait_for_input(edit connection, edit input, desk, 0s) { continue }
         Helpers.start(desk.next_to_search(cores.count()).map(id => desk.next_slice(id)))
       }
 
       rest = min(deadline - Clock.monotonic(), longest_rest)
-      _ = input.wait_or(edit connection, Helpers.changed(), rest, () => Helpers.has_finished())
+      _ = wait_for_input(edit connection, edit input, desk, rest)
     } else if input.has_ended {
       return
-    } else if not input.wait(edit connection, options.idle_timeout) {
+    } else if not wait_for_input(edit connection, edit input, desk, options.idle_timeout) {
       fail listener.EndReason.idle
     }
   }
 }
 
-// Fails for a line that names no call, since the client may be speaking some other protocol.
-//
+// Waits for input, or for a slice while any call is open. Returns whether there's more input.
+fn wait_for_input(
+  edit connection: listener.Connection,
+  edit input: Lines,
+  desk: Desk,
+  timeout: Duration,
+) -> Bool {
+  has_calls = not desk.is_empty()
+  input.wait_or(
+    edit connection,
+    Helpers.changed(),
+    timeout,
+    () => has_calls and Helpers.has_finished(),
+  )
+}
+
 // One thread serves every connection, and reading a line or building a first round can take a tenth
 // of a second, so both pause for the others. On a helper thread they'd wait behind the searches.
 fn answer(edit desk: Desk, line: [u8]) -> Reply {
   now = Clock.monotonic()
-  request = parse(line) catch protocol.BadLine(bad) {
-    call = bad.call else fail bad
-    return :refused(Refused { call, reason: bad.reason, detail: bad.detail })
+  request = parse(line) catch e {
+    match e {
+      BadLine(bad) => return refusal(bad.call else fail NamelessLine {}, :invalid, bad.detail)
+      ShortOfMemory(short) => return refusal(short.call else fail NamelessLine {}, :busy)
+      listener.EndReason(reason) => fail reason
+    }
   }
 
   match take request {
     :plan(plan) => if memory.has_room() {
       serving.yielding(() => desk.plan(plan, now))
     } else {
-      :refused(Refused { call: plan.call, reason: :busy })
+      refusal(plan.call, :busy)
     }
     :accept(accept) => desk.accept(accept.call)
   }
 }
 
-// A line of nonsense can take twelve times its size to parse, so a long one gets a memory limit.
+// A long line is parsed under a memory limit.
 fn parse(line: [u8]) -> protocol.Request {
-  if line.size <= memory.short_line { return serving.yielding(() => protocol.parse_request(line)) }
+  if line.size <= memory.safe_to_parse {
+    return serving.yielding(() => protocol.parse_request(line))
+  }
 
   limits = tasks.Limits { memory: memory.for_parsing, queues_new_callers: false }
   tasks.isolated(
@@ -109,15 +140,21 @@ fn parse(line: [u8]) -> protocol.Request {
     () => serving.yielding(() => protocol.parse_request(line)),
   ) catch tasks.StopReport(stop) {
     if stop.reason != :memory { fail listener.EndReason.stopped(stop.reason) }
-    fail serving.yielding(
-      () => protocol.too_large(line, is_server_short: stop.out_of_shared_memory)
-    )
+    call = serving.yielding(() => protocol.named_call(line))
+    if stop.out_of_shared_memory { fail ShortOfMemory { call } }
+    fail BadLine { call, detail: protocol.too_large }
   }
 }
 
+// Sends at once. She may not read until she has sent all of her requests, so those are taken in.
 fn send(edit connection: listener.Connection, edit input: Lines, replies: [Reply]) {
   if replies.is_empty() { return }
-  input.send(edit connection, replies.map(reply => reply.line()).join(""))
+  text = replies.map(reply => reply.line()).join("")
+  socket = connection.socket
+  input.read_ahead_during(socket, () => {
+    connection.send(text)
+    connection.flush()
+  })
 }
 
 fn goodbye(reason: Farewell) -> Text { Reply.goodbye(Goodbye { reason }).line() }
