@@ -1,24 +1,15 @@
 // These tests are of days whose stops come in clusters, where a better round needs many stops to
 // change at once.
 import random
+import ./alone { search_alone }
 import ./job { Break, Job }
 import ./model { score }
 import ./round { Round, TakenBreak }
 import ./samples { addresses, countryside, only, two_villages, window, with_breaks }
-import ./search { Search }
 
 // A slice takes a few milliseconds, so these searches are far shorter than a dispatcher's.
-fn best_order(job: Job, slices: Int) -> List<Int> {
-  var search = Search.new(job), best = copy search.order()
-  for _ in 0..slices {
-    if search.run_slice(job).last() is some(order) { best = order }
-  }
-
-  best
-}
-
 fn best_round(job: Job, slices: Int) -> Round {
-  round = Round.of(job, best_order(job, slices)) else panic("the van is late")
+  round = Round.of(job, search_alone(job, slices).best()) else panic("the van is late")
   model.expect_drivable(job, round)
   round
 }
@@ -51,7 +42,7 @@ test "a day gets about as many stops as the best of its villages would by itself
   job = if seed % 3 == 0 { with_breaks(seed, plain, day: 10_000) } else { plain }
   served = best_round(job, 120).order.size
   for village in villages {
-    expect 100 * served >= 95 * best_order(only(job, village), 10).size
+    expect 100 * served >= 95 * search_alone(only(job, village), 10).best().size
   }
 }
 

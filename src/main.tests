@@ -2,15 +2,14 @@
 import json
 import tasks
 import server/scenarios { checkpoint, close, run_command, send_sigterm, wait, write_bytes }
+import ./alone { search_alone }
 import ./client {
   accept, decoded, expect_round, expect_whole_call, plan, replies_until_done, send, small_job,
   small_round,
 }
-import ./job { Job }
 import ./lines
 import ./model
 import ./samples { town }
-import ./search { Search }
 
 with scenarios
 
@@ -44,14 +43,6 @@ test "the README's example gets the rounds that it shows" {
   })
 }
 
-// The orders that the search finds when it's left to itself. The first may already be the best.
-fn orders_to_be_found(job: Job) -> List<List<Int>> {
-  var search = Search.new(job), orders = List<List<Int>>()
-  orders.push(search.order())
-  while not search.is_exhausted(job) { orders.append(search.run_slice(job)) }
-  orders
-}
-
 test "twenty vans on one connection each get every better round, and then the best" {
   jobs = List.filled_by(20, van => town(u32(van), 10, 1500, squeeze: 2))
   with_server(() => {
@@ -60,7 +51,7 @@ test "twenty vans on one connection each get every better round, and then the be
     expect replies.size > 3 * 20
     for van, job in jobs {
       done = expect_whole_call(replies, "van {van}", job)
-      orders = orders_to_be_found(job)
+      orders = search_alone(job).orders()
       expect done.reason == :deadline and done.number == model.updates_among(job, orders).size
       expect done.round.order == orders.last()
     }

@@ -1,14 +1,7 @@
+import ./alone { search_alone }
 import ./job { Break, Seconds }
 import ./model { score }
 import ./samples { along_a_road, rush_hour, scrambled, town, window, with_breaks, with_late_stop }
-
-// Returns the first order and each one that's found in this many slices.
-fn orders_found(job: Job, slices: Int) -> List<List<Int>> {
-  var search = Search.new(job), orders: List<List<Int>> = []
-  orders.push(search.order())
-  for _ in 0..slices { orders.append(search.run_slice(job)) }
-  orders
-}
 
 type Count = Int where 0 <= it <= 10
 
@@ -21,12 +14,12 @@ fn expect_good_orders(job: Job, orders: [List<Int>]) {
 
 test "each order is on time, beats the last, and has no room for more" (seed: u32, count: Count) {
   job = scrambled(seed, count)
-  expect_good_orders(job, orders_found(job, 1))
+  expect_good_orders(job, search_alone(job, 1).orders())
 }
 
 test "so is each order for a driver with breaks" (seed: u32, count: Count) {
   job = with_breaks(seed, scrambled(seed, count))
-  expect_good_orders(job, orders_found(job, 2))
+  expect_good_orders(job, search_alone(job, 2).orders())
 }
 
 test "so is each order for a van of a real size that can't serve every stop" {
@@ -38,7 +31,7 @@ test "so is each order for a van of a real size that can't serve every stop" {
     Job { ..scrambled(4, count), end: 90 },
   )
 
-  orders = orders_found(job, 8)
+  orders = search_alone(job, 8).orders()
   expect orders.size > 1 and orders.all(order => 20 < order.size < count)
   expect_good_orders(job, orders)
 }
@@ -47,7 +40,7 @@ test "a small town gets the best round that there is" {
   for seed in 0..20 {
     for (width, squeeze) in [(300, 1), (1500, 1), (1000, 3), (9000, 1)] {
       job = town(u32(seed), 6, width, squeeze)
-      expect score(job, orders_found(job, 10).last() else []) == model.optimum(job)
+      expect score(job, search_alone(job, 10).best()) == model.optimum(job)
     }
   }
 }
@@ -58,7 +51,7 @@ test "so does every small town whose windows compete" {
   (count, width) = (each(4, 5, 6), each(800, 1000))
   missed = List.filled_by(1000, seed => u32(seed)).filter(seed => {
     job = rush_hour(seed, count, width)
-    score(job, orders_found(job, 10).last() else []) != model.optimum(job)
+    score(job, search_alone(job, 10).best()) != model.optimum(job)
   })
 
   expect missed == []
@@ -72,9 +65,9 @@ test "so does a small town with breaks, though they often change the best order"
     plain = rush_hour(u32(seed), count, width)
     job = with_breaks(u32(seed), plain, day: 2000)
     best = model.optimum(job)
-    expect score(job, orders_found(job, 10).last() else []) == best
+    expect score(job, search_alone(job, 10).best()) == best
 
-    usual = orders_found(plain, 10).last() else []
+    usual = search_alone(plain, 10).best()
     reordered += Int(model.drive(job, usual) != best?.1)
   }
 
@@ -89,12 +82,12 @@ test "a stop is served even if that takes the others in a slower order" {
     travel: [[0, 530, 106, 241], [530, 0, 577, 333], [106, 577, 0, 328], [241, 333, 328, 0]],
   }
 
-  expect orders_found(job, 10).last() == [2, 3, 1]
+  expect search_alone(job, 10).best() == [2, 3, 1]
 }
 
 test "it finds room for stops that the first round left out" {
   job = town(each(1, 2, 3), 60, 1500)
-  orders = orders_found(job, 20)
+  orders = search_alone(job, 20).orders()
   expect orders[0].size < 60
   expect orders.last()?.size == 60
 }
@@ -148,7 +141,7 @@ test "vans of sixty parcels and a late window drive much less than their last up
   var sent = 0, kept = 0
   for seed in 0..10 {
     job = with_late_stop(town(u32(seed), 60, 30_000))
-    orders = orders_found(job, 10)
+    orders = search_alone(job, 10).orders()
     sent += model.driving(job, model.updates_among(job, orders).last() else [])
     kept += model.driving(job, orders.last() else [])
   }
@@ -167,7 +160,7 @@ test "where stops compete, the van ends up at the nearer ones, however long thei
   travel =
     List.filled_by(42, a => List.filled_by(42, b => Seconds(Int(a != b) * (10 + 20 * (b % 2)))))
   job = with_late_stop(Job { start: 0, stops, travel })
-  best = orders_found(job, 30).last() else []
+  best = search_alone(job, 30).best()
   expect best.size == 21 and best.count(stop => stop % 2 == 0) >= 19
 }
 
@@ -185,7 +178,7 @@ test "a small town gets the least driving when a break settles when the van is b
       breaks: [Break { opens: 9000, closes: 9000, seconds: 900 }],
     }
 
-    expect score(job, orders_found(job, 10).last() else []) == model.optimum(job)
+    expect score(job, search_alone(job, 10).best()) == model.optimum(job)
   }
 }
 
@@ -198,7 +191,7 @@ test "the search's other tactics cost busy vans few stops, and little driving" {
     for seed in 0..8 {
       plain = town(u32(seed), 120, width, squeeze: 3)
       job = if seed % 2 == 0 { plain } else { with_breaks(u32(seed), plain, day: 6000) }
-      best = orders_found(job, 60).last() else []
+      best = search_alone(job, 60).best()
       served += best.size
       driven += model.driving(job, best)
     }

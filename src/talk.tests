@@ -3,13 +3,12 @@
 import json
 import sim
 import server/scenarios { wait, write_bytes, write_bytes_until }
+import ./alone { search_alone }
 import ./client { accept, decoded, expect_whole_call, plan, replies_until_done, text_until_done }
-import ./job { Job }
 import ./main
 import ./model
 import ./protocol { Update }
 import ./samples { town }
-import ./search { Search }
 
 with scenarios
 
@@ -33,21 +32,6 @@ fn with_slow_server(core_count: Int, scenario: fn()) {
   scenarios.run(() => slow_main(core_count), settings: ["--listen", "127.0.0.1:8090"], scenario)
 }
 
-// The orders that each of a job's first slices finds, when it's searched on its own.
-fn found_alone(job: Job, slices: Size) -> List<List<List<Int>>> {
-  var search = Search.new(job), found = List<List<List<Int>>>()
-  for _ in 0..slices { found.push(search.run_slice(job)) }
-  found
-}
-
-// Every order that a job's search sends, when it's left to itself until it gives up.
-fn orders_alone(job: Job) -> List<List<Int>> {
-  var search = Search.new(job), orders = List<List<Int>>()
-  orders.push(search.order())
-  while not search.is_exhausted(job) { orders.append(search.run_slice(job)) }
-  model.updates_among(job, orders)
-}
-
 fn updates(replies: [Reply], id: Str) -> List<Update> {
   replies.filter_map(reply => if reply is :update(update) and update.call == id {
     update
@@ -59,8 +43,8 @@ fn updates(replies: [Reply], id: Str) -> List<Update> {
 // The stuck van's one late round shows how far its search has got, among the other van's rounds.
 test "an improving van gets four times the slices of a stuck one, which still gets its turn" {
   (improving, stuck) = (town(1, 400, 30_000, squeeze: 3), town(3, 60, 3000, squeeze: 2))
-  improving_finds = found_alone(improving, 100).map(orders => orders.size)
-  stuck_finds = found_alone(stuck, 32).map(orders => orders.size)
+  improving_finds = search_alone(improving, 100).by_slice.map(orders => orders.size)
+  stuck_finds = search_alone(stuck, 32).by_slice.map(orders => orders.size)
 
   // If the search is changed and these no longer hold, pick other towns.
   expect improving_finds.split_where(count => count > 0).all(fruitless => fruitless.size < 10)
@@ -94,7 +78,8 @@ test "other calls' deadlines don't change the rounds that a call gets" {
     }
 
     expect expect_whole_call(replies, "survivor", job).reason == :deadline
-    expect updates(replies, "survivor").map(update => update.round.order) == orders_alone(job)
+    expect updates(replies, "survivor").map(update => update.round.order)
+      == model.updates_among(job, search_alone(job).orders())
   })
 }
 
@@ -135,7 +120,7 @@ fn plan_and_stop_reading(deadline_ms: Int) -> Text {
 }
 
 test "a client who stops reading and then resumes misses no update, and holds up nobody else" {
-  all_orders = orders_alone(van_job)
+  all_orders = model.updates_among(van_job, search_alone(van_job).orders())
   expect all_orders.size >= 8       // Or her updates might all fit in the network.
   deadline_ms = each(5000, 58_000)  // during her pause, or after it
   with_slow_server(core_count: 4, () => {
