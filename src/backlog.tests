@@ -1,14 +1,9 @@
 // These tests run the real main, with a client who sends more before she reads what's waiting.
 import runtime
 import server/scenarios { wait }
-import ./client { accept, plan, small_round }
-import ./main
+import ./client { accept, closing_lines, done_line, plan, with_server }
 
 with scenarios
-
-fn with_server(scenario: fn()) {
-  scenarios.run(main.main, settings: ["--listen", "127.0.0.1:8090"], scenario)
-}
 
 fn unknown(call: Str) -> Text {
   `{"type":"refused","call":"` + call + `","reason":"no_such_call"}`
@@ -31,13 +26,6 @@ fn later_lines(socket: net.Conn, time: Duration) -> List<Text> {
   text = bytes.utf8_lossy()
   expect text.lines()[1..401].all(line => line == unknown(long_name))
   text.lines()[401..].map(line => "{line}")
-}
-
-fn closing(reason: Str) -> List<Text> {
-  [
-    `{"type":"done","call":"a","reason":"closing","number":1,"round":` + small_round + "}",
-    `{"type":"goodbye","reason":"` + reason + `"}`,
-  ]
 }
 
 // These are in steps of 500 bytes, so that lines end all over the backlog's chunks.
@@ -69,7 +57,7 @@ test "a line that's read ahead has the same limit, and the last needs no newline
     expect Net.write(socket, accept("b").trim_end().pad_start(max_line_size + over)) is :sent
     Net.shutdown(socket)
     expect later_lines(socket, 1s)
-      == if over == 0 { [unknown("b")] } else { closing("line_too_long") }
+      == if over == 0 { [unknown("b")] } else { closing_lines("line_too_long") }
   })
 }
 
@@ -79,7 +67,7 @@ test "a client who stops in the middle of a line that was read ahead is closed" 
     expect Net.write(socket, `{"type"`) is :sent
     wait(1s)
     time = each(59s, 61s)
-    expect later_lines(socket, time) == if time < 60s { [] } else { closing("idle") }
+    expect later_lines(socket, time) == if time < 60s { [] } else { closing_lines("idle") }
   })
 }
 
@@ -95,10 +83,8 @@ test "while memory is short nothing is read ahead, and plans are refused once sh
       },
       () => {
         wait(10s)
-        expect later_lines(socket, 1s) == [
-          `{"type":"refused","call":"b","reason":"busy"}`,
-          `{"type":"done","call":"a","reason":"accepted","number":1,"round":` + small_round + "}",
-        ]
+        expect later_lines(socket, 1s)
+          == [`{"type":"refused","call":"b","reason":"busy"}`, done_line("a", "accepted")]
       },
     )
   })

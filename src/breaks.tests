@@ -2,17 +2,12 @@
 import json
 import server/scenarios
 import ./client {
-  accept, expect_round, expect_whole_call, job_of, pause, plan, replies_until_done, send, small_job,
-  small_round, stop, text_until_done, with_breaks,
+  accept, done_line, expect_round, expect_whole_call, first_update, job_of, pause, plan,
+  replies_until_done, send, small_job, small_round, stop, text_until_done, with_breaks, with_server,
 }
-import ./main
 import ./samples
 
 with scenarios
-
-fn with_server(scenario: fn()) {
-  scenarios.run(main.main, settings: ["--listen", "127.0.0.1:8090"], scenario)
-}
 
 const example: [u8] = embed "../examples/lunch.jsonl"
 
@@ -45,10 +40,8 @@ test "only the road counts as driving, each way, and not a wait, a delivery or a
   )
 
   with_server(() => {
-    expect text_until_done("ann", plan("a", job, each(0, 500)), calls: 1).lines() == [
-      `{"type":"update","call":"a","number":1,"round":` + round + "}",
-      `{"type":"done","call":"a","reason":"deadline","number":1,"round":` + round + "}",
-    ]
+    expect text_until_done("ann", plan("a", job, each(0, 500)), calls: 1).lines()
+      == [first_update("a", round), done_line("a", "deadline", round)]
   })
 }
 
@@ -147,7 +140,8 @@ test "a break may close as the shift starts, and its times may be the largest th
 }
 
 test "twenty vans with breaks get better rounds, and the same job gets the same ones" {
-  jobs = List.filled_by(10, i => samples.with_breaks(u32(i), samples.town(u32(i), 8, 1500), 3000))
+  jobs =
+    List.filled_by(10, i => samples.with_drawn_breaks(u32(i), samples.town(u32(i), 8, 1500), 3000))
   with_server(() => {
     requests = List.filled_by(20, van => plan("{van}", json.encode(jobs[van % 10]), 3000))
     replies = replies_until_done("ann", requests.join(""), calls: 20)

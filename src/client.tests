@@ -2,9 +2,14 @@
 import json
 import server/scenarios { write_bytes, write_bytes_until }
 import ./job { Job }
+import ./main
 import ./model
 import ./protocol { Done, Reply }
 import ./round { Round }
+
+pub fn with_server(scenario: fn()) {
+  scenarios.run(main.main, settings: ["--listen", "127.0.0.1:8090"], scenario)
+}
 
 // Sends text on the named connection, which stays open, and returns what arrives within a second.
 pub fn send(connection: Str, text: Str) -> Text {
@@ -22,6 +27,23 @@ pub fn plan(call: Str, job: Str = small_job, deadline_ms: Int = 0) -> Text {
 }
 
 pub fn accept(call: Str) -> Text { `{"type":"accept","call":"` + call + `"}` + "\n" }
+
+// These are lines that the server sends, without their newlines.
+pub fn first_update(call: Str, round: Str = small_round) -> Text {
+  `{"type":"update","call":"` + call + `","number":1,"round":` + round + "}"
+}
+
+// For a call that had just one update.
+pub fn done_line(call: Str, reason: Str, round: Str = small_round) -> Text {
+  `{"type":"done","call":"` + call + `","reason":"` + reason + `","number":1,"round":` + round + "}"
+}
+
+pub fn goodbye_line(reason: Str) -> Text { `{"type":"goodbye","reason":"` + reason + `"}` }
+
+// What a client whose only call is "a" hears when the server closes her connection.
+pub fn closing_lines(reason: Str) -> List<Text> {
+  [done_line("a", "closing"), goodbye_line(reason)]
+}
 
 // Sends text, and returns what arrives until `calls` calls are done.
 pub fn text_until_done(connection: Str, text: Str, calls: Int) -> Text {

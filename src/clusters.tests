@@ -5,7 +5,7 @@ import ./alone { search_alone }
 import ./job { Break, Job }
 import ./model { score }
 import ./round { Round, TakenBreak }
-import ./samples { addresses, countryside, only, two_villages, window, with_breaks }
+import ./samples { addresses, countryside, only, two_villages, window, with_drawn_breaks }
 
 // A slice takes a few milliseconds, so these searches are far shorter than a dispatcher's.
 fn best_round(job: Job, slices: Int) -> Round {
@@ -39,7 +39,7 @@ test "a day gets about as many stops as the best of its villages would by itself
   set_time_limit(120s)
   seed = u32(each(0..12))
   (plain, villages) = countryside(seed)
-  job = if seed % 3 == 0 { with_breaks(seed, plain, day: 10_000) } else { plain }
+  job = if seed % 3 == 0 { with_drawn_breaks(seed, plain, day: 10_000) } else { plain }
   served = best_round(job, 120).order.size
   for village in villages {
     expect 100 * served >= 95 * search_alone(only(job, village), 10).best().size
@@ -91,7 +91,7 @@ test "more parcels for each address cost neither an address nor a second" {
   seed = u32(each(0..16))
   var rng = random.new(seed)
   plain = addresses(seed, rng.between(6, 10))
-  job = if seed % 4 == 3 { with_breaks(seed, plain, day: 20_000) } else { plain }
+  job = if seed % 4 == 3 { with_drawn_breaks(seed, plain, day: 20_000) } else { plain }
   count = rng.between(11, 20)
   var stops = parcels(job.stops.size, count)
   if seed % 2 == 0 { rng.shuffle(edit stops) }

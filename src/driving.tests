@@ -1,13 +1,11 @@
 // These tests ask the real main to choose among rounds, on a simulated network and clock.
 import server/scenarios { send_sigterm, write_bytes }
-import ./client { accept, expect_round, job_of, pause, plan, stop, text_until_done, with_breaks }
-import ./main
+import ./client {
+  accept, done_line, expect_round, first_update, job_of, pause, plan, stop, text_until_done,
+  with_breaks, with_server,
+}
 
 with scenarios
-
-fn with_server(scenario: fn()) {
-  scenarios.run(main.main, settings: ["--listen", "127.0.0.1:8090"], scenario)
-}
 
 // The late window makes [1,2,3] and [2,1,3] equally quick.
 fn tied_job(travel: Str) -> Text {
@@ -41,16 +39,18 @@ test "that round is no update, and comes in the done whatever ends the call" {
 
   with_server(() => {
     expect write_bytes("ann", plan("a", job, 60_000), 500ms).bytes().utf8_lossy().lines() == [
-      `{"type":"update","call":"a","number":1,"round":`
-        + `{"order":[2,1,3],"times":[20,30,200],"unplaced":[],"seconds":230,"driving":80}}`,
+      first_update(
+        "a",
+        `{"order":[2,1,3],"times":[20,30,200],"unplaced":[],"seconds":230,"driving":80}`,
+      ),
     ]
 
     if request is none { send_sigterm() }
-    expect text_until_done("ann", request else "", calls: 1).lines().first()
-      == `{"type":"done","call":"a","reason":"`
-        + reason
-        + `","number":1,"round":`
-        + `{"order":[1,2,3],"times":[10,20,200],"unplaced":[],"seconds":230,"driving":60}}`
+    expect text_until_done("ann", request else "", calls: 1).lines().first() == done_line(
+      "a",
+      reason,
+      `{"order":[1,2,3],"times":[10,20,200],"unplaced":[],"seconds":230,"driving":60}`,
+    )
   })
 }
 
@@ -62,10 +62,15 @@ test "a done may serve other stops than the last update" {
 
   with_server(() => {
     expect text_until_done("ann", plan("a", job, 500), calls: 1).lines() == [
-      `{"type":"update","call":"a","number":1,"round":`
-        + `{"order":[1,3],"times":[100,500],"unplaced":[2],"seconds":510,"driving":110}}`,
-      `{"type":"done","call":"a","reason":"deadline","number":1,"round":`
-        + `{"order":[2,3],"times":[101,500],"unplaced":[1],"seconds":510,"driving":30}}`,
+      first_update(
+        "a",
+        `{"order":[1,3],"times":[100,500],"unplaced":[2],"seconds":510,"driving":110}`,
+      ),
+      done_line(
+        "a",
+        "deadline",
+        `{"order":[2,3],"times":[101,500],"unplaced":[1],"seconds":510,"driving":30}`,
+      ),
     ]
   })
 }

@@ -3,7 +3,7 @@ import net
 import tasks
 import server/listener
 import server/scenarios { close, send_sigterm, wait }
-import ./client { accept, plan, send }
+import ./client { accept, done_line, first_update, goodbye_line, plan, send }
 import ./talk
 
 with scenarios
@@ -22,29 +22,26 @@ fn serve_with_room_for(places: Int) -> u8 {
   0
 }
 
-fn with_server(places: Int, scenario: fn()) {
+fn with_room_for(places: Int, scenario: fn()) {
   scenarios.run(() => serve_with_room_for(places), scenario)
 }
 
 const one_stop =
   `{"start":0,"stops":[{"opens":0,"closes":10,"service":5}],"travel":[[0,10],[10,0]]}`
 
-const its_round =
-  `"number":1,"round":{"order":[1],"times":[10],"unplaced":[],"seconds":25,"driving":20}}` + "\n"
+const its_round = `{"order":[1],"times":[10],"unplaced":[],"seconds":25,"driving":20}`
 
-fn update(call: Str) -> Text { `{"type":"update","call":"` + call + `",` + its_round }
+fn update(call: Str) -> Text { first_update(call, its_round) + "\n" }
 
-fn done(call: Str, reason: Str) -> Text {
-  `{"type":"done","call":"` + call + `","reason":"` + reason + `",` + its_round
-}
+fn done(call: Str, reason: Str) -> Text { done_line(call, reason, its_round) + "\n" }
 
 test "eight callers who have hung up leave room for eight more" {
-  with_server(places: 8, () => {
+  with_room_for(places: 8, () => {
     for i in 0..8 {
       expect send("gone-{i}", plan("a", one_stop, 300_000)) == update("a")
     }
 
-    expect send("ninth", "") == `{"type":"goodbye","reason":"full"}` + "\n"
+    expect send("ninth", "") == goodbye_line("full") + "\n"
     for i in 0..8 { close("gone-{i}") }
 
     wait(7s)
@@ -153,7 +150,7 @@ fn Visit.play(self, newcomer: Str) {
 test "however a caller leaves, her own calls and her place last five seconds at most" (
   visits: Visits,
 ) {
-  with_server(places: visits.size, () => {
+  with_room_for(places: visits.size, () => {
     tasks.each_index(visits.size, i => visits[i].play(newcomer: "new-{i}"))
   })
 }
@@ -166,14 +163,14 @@ fn send_and_listen(requests: Str) -> List<Heard> {
 }
 
 test "a script that sends its van and then only listens gets its deadline" {
-  with_server(places: 1, () => {
+  with_room_for(places: 1, () => {
     expect send_and_listen(plan("a", one_stop, 3000))
       == [:line(0s, update("a")), :line(3s, done("a", "deadline")), :closed(3s)]
   })
 }
 
 test "a deadline of five seconds is kept, and a longer one is cut short" {
-  with_server(places: 1, () => {
+  with_room_for(places: 1, () => {
     expect send_and_listen(plan("a", one_stop, 5000) + plan("b", one_stop, 300_000)) == [
       :line(0s, update("a")),
       :line(0s, update("b")),
@@ -185,7 +182,7 @@ test "a deadline of five seconds is kept, and a longer one is cut short" {
 }
 
 test "the five seconds count from when her input ends" {
-  with_server(places: 1, () => {
+  with_room_for(places: 1, () => {
     caller = Caller(plan("a", one_stop, 300_000))
     expect caller.listen(2s) == [:line(0s, update("a"))]
     Net.shutdown(caller.socket)
@@ -195,11 +192,11 @@ test "the five seconds count from when her input ends" {
 
 test "a deadline that comes just as the five seconds end is kept, though they began later" {
   visit = Visit { deadlines: [80], leaves_after: 30, leaving: :closes_sending_side }
-  with_server(places: 1, () => visit.play(newcomer: "bob"))
+  with_room_for(places: 1, () => visit.play(newcomer: "bob"))
 }
 
 test "a silent caller keeps her whole deadline when another hangs up" {
-  with_server(places: 2, () => {
+  with_room_for(places: 2, () => {
     caller = Caller(plan("a", one_stop, 7000))
     expect caller.listen(100ms) == [:line(0s, update("a"))]
     expect send("bob", plan("a", one_stop, 300_000)) == update("a")
@@ -209,14 +206,14 @@ test "a silent caller keeps her whole deadline when another hangs up" {
 }
 
 test "a last accept with no newline is answered at once" {
-  with_server(places: 1, () => {
+  with_room_for(places: 1, () => {
     expect send_and_listen(plan("a", one_stop, 300_000) + accept("a").trim_end())
       == [:line(0s, update("a")), :line(0s, done("a", "accepted")), :closed(0s)]
   })
 }
 
 test "a shutdown doesn't wait for the five seconds" {
-  with_server(places: 1, () => {
+  with_room_for(places: 1, () => {
     caller = Caller(plan("a", one_stop, 300_000))
     Net.shutdown(caller.socket)
     expect caller.listen(900ms) == [:line(0s, update("a"))]
@@ -225,7 +222,7 @@ test "a shutdown doesn't wait for the five seconds" {
       () => {
         expect caller.listen(20s) == [
           :line(1s, done("a", "closing")),
-          :line(1s, `{"type":"goodbye","reason":"shutdown"}` + "\n"),
+          :line(1s, goodbye_line("shutdown") + "\n"),
           :closed(1s),
         ]
       },
@@ -236,7 +233,7 @@ test "a shutdown doesn't wait for the five seconds" {
 // The refusals are more than the 64 KB that the network holds, so her last plan waits for her.
 test "the five seconds don't begin while a request has yet to be taken up" {
   mistakes = accept("n".repeat(200)).repeat(400)
-  with_server(places: 1, () => {
+  with_room_for(places: 1, () => {
     caller = Caller(plan("a", one_stop, 300_000) + mistakes + plan("b", one_stop, 5000).trim_end())
     Net.shutdown(caller.socket)
     wait(20s)

@@ -4,18 +4,14 @@ import tasks
 import server/scenarios { checkpoint, close, run_command, send_sigterm, wait, write_bytes }
 import ./alone { search_alone }
 import ./client {
-  accept, decoded, expect_round, expect_whole_call, plan, replies_until_done, send, small_job,
-  small_round,
+  accept, closing_lines, decoded, done_line, expect_round, expect_whole_call, first_update,
+  goodbye_line, plan, replies_until_done, send, small_job, small_round, with_server,
 }
 import ./lines
 import ./model
 import ./samples { town }
 
 with scenarios
-
-fn with_server(scenario: fn()) {
-  scenarios.run(main, settings: ["--listen", "127.0.0.1:8090"], scenario)
-}
 
 test "a first round comes at once, and the call ends at its deadline" {
   with_server(() => {
@@ -74,10 +70,8 @@ const its_round = `{"order":[1],"times":[10],"unplaced":[],"seconds":20,"driving
 
 test "a line may end in a carriage return and a newline" {
   with_server(() => {
-    expect send("ann", plan("a", one_stop).replace("\n", "\r\n")).lines() == [
-      `{"type":"update","call":"a","number":1,"round":` + its_round + "}",
-      `{"type":"done","call":"a","reason":"deadline","number":1,"round":` + its_round + "}",
-    ]
+    expect send("ann", plan("a", one_stop).replace("\n", "\r\n")).lines()
+      == [first_update("a", its_round), done_line("a", "deadline", its_round)]
   })
 }
 
@@ -200,13 +194,9 @@ test "so is a fraction, a field that's repeated or null, and an unknown type of 
   })
 }
 
-// What a client whose only call is "a" hears when the server closes her connection.
 fn expect_closed(reply: scenarios.Reply, reason: Str) {
   expect reply.is_closed()
-  expect reply.bytes().utf8_lossy().lines() == [
-    `{"type":"done","call":"a","reason":"closing","number":1,"round":` + small_round + "}",
-    `{"type":"goodbye","reason":"` + reason + `"}`,
-  ]
+  expect reply.bytes().utf8_lossy().lines().map(line => copy line) == closing_lines(reason)
 }
 
 test "a line that names no call closes the connection, once its calls have their rounds" {
@@ -229,7 +219,7 @@ test "a name is measured in bytes, and not in characters" {
     expect send("bob", plan("é".repeat(100), one_stop)).count(its_round) == 2
     reply = write_bytes("ann", plan("é".repeat(101), one_stop), 1s)
     expect reply.is_closed()
-    expect reply.bytes().utf8_lossy() == `{"type":"goodbye","reason":"bad_line"}` + "\n"
+    expect reply.bytes().utf8_lossy() == goodbye_line("bad_line") + "\n"
   })
 }
 
@@ -278,7 +268,7 @@ test "a client who waits for a deadline isn't idle until a minute after it" {
     wait(55s)
     expect send("ann", "") == ""
     wait(5s)
-    expect send("ann", "") == `{"type":"goodbye","reason":"idle"}` + "\n"
+    expect send("ann", "") == goodbye_line("idle") + "\n"
   })
 }
 

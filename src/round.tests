@@ -1,6 +1,6 @@
 import random
 import ./model
-import ./samples { along_a_road, scrambled, window, with_breaks }
+import ./samples { along_a_road, scrambled, window, with_drawn_breaks }
 
 test "a round counts driving, waiting and service, and lists the stops that it leaves out" {
   job = along_a_road([window(0, 500, 7), window(0, 0), window(200, 300, 5)], start: 100)
@@ -33,7 +33,7 @@ test "an order makes a round just when the model can drive it" (seed: u32, count
 test "a round's breaks can be taken as it says, and no placing gets the van back sooner" {
   var counts = Set<Int>()
   for seed in 0..5000 {
-    job = with_breaks(u32(seed), scrambled(u32(seed), 8))
+    job = with_drawn_breaks(u32(seed), scrambled(u32(seed), 8))
     var rng = random.new(seed)
     order = rng.sample([1, 2, 3, 4, 5, 6, 7, 8], seed % 5).sorted_by(stop => job.stop(stop).closes)
     expect Round.of(job, order)?.seconds == model.drive(job, order)

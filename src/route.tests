@@ -1,5 +1,5 @@
 import ./model
-import ./samples { along_a_road, scrambled, window, with_breaks }
+import ./samples { along_a_road, scrambled, window, with_drawn_breaks }
 
 type Count = Int where 0 <= it <= 12
 
@@ -87,7 +87,7 @@ test "a move or a reversal is the best of its kind" (seed: u32, count: Count) {
 
 test "with breaks, a first route has no room for more, and no change makes it dearer" {
   for seed in 0..400 {
-    job = with_breaks(u32(seed), scrambled(u32(seed), seed % 12))
+    job = with_drawn_breaks(u32(seed), scrambled(u32(seed), seed % 12))
     var route = Route.new(job)
     expect_sound(job, route)
     expect not model.has_room(job, route.order())

@@ -139,7 +139,7 @@ pub fn with_late_stop(job: Job) -> Job {
 
 // Adds one to three breaks at random, within `day` of the start, or else within the shift. Their
 // windows may touch, or be a single second, and one may last beyond the close of the next.
-pub fn with_breaks(seed: u32, job: Job, day: Int? = none) -> Job {
+pub fn with_drawn_breaks(seed: u32, job: Job, day: Int? = none) -> Job {
   var rng = random.new(Int(seed) + 1)
   length = day else Int(job.end - job.start)
   count = rng.between(1, 3)

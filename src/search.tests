@@ -1,7 +1,9 @@
 import ./alone { search_alone }
 import ./job { Break, Seconds }
 import ./model { score }
-import ./samples { along_a_road, rush_hour, scrambled, town, window, with_breaks, with_late_stop }
+import ./samples {
+  along_a_road, rush_hour, scrambled, town, window, with_drawn_breaks, with_late_stop,
+}
 
 type Count = Int where 0 <= it <= 10
 
@@ -18,7 +20,7 @@ test "each order is on time, beats the last, and has no room for more" (seed: u3
 }
 
 test "so is each order for a driver with breaks" (seed: u32, count: Count) {
-  job = with_breaks(seed, scrambled(seed, count))
+  job = with_drawn_breaks(seed, scrambled(seed, count))
   expect_good_orders(job, search_alone(job, 2).orders())
 }
 
@@ -63,7 +65,7 @@ test "so does a small town with breaks, though they often change the best order"
   var reordered = 0
   for seed in 0..100 {
     plain = rush_hour(u32(seed), count, width)
-    job = with_breaks(u32(seed), plain, day: 2000)
+    job = with_drawn_breaks(u32(seed), plain, day: 2000)
     best = model.optimum(job)
     expect score(job, search_alone(job, 10).best()) == best
 
@@ -126,7 +128,7 @@ test "so does a round that only drives less" {
 
 test "a step returns the route that it tried just if that's the best so far" (seed: u32) {
   plain = each(scrambled(seed, 6), with_late_stop(scrambled(seed, 6)))
-  job = each(plain, with_breaks(seed, plain, day: 50))
+  job = each(plain, with_drawn_breaks(seed, plain, day: 50))
   var search = Search.new(job), best = score(job, search.order())
   for _ in 0..100 {
     var twin = copy search
@@ -190,7 +192,7 @@ test "the search's other tactics cost busy vans few stops, and little driving" {
   for width in [900, 3000, 9000] {
     for seed in 0..8 {
       plain = town(u32(seed), 120, width, squeeze: 3)
-      job = if seed % 2 == 0 { plain } else { with_breaks(u32(seed), plain, day: 6000) }
+      job = if seed % 2 == 0 { plain } else { with_drawn_breaks(u32(seed), plain, day: 6000) }
       best = search_alone(job, 60).best()
       served += best.size
       driven += model.driving(job, best)
