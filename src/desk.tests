@@ -1,3 +1,4 @@
+import ./alone { search_alone }
 import ./model
 import ./protocol { Update }
 import ./samples { town, with_late_stop }
@@ -76,12 +77,14 @@ test "a real search is charged by whether it improved, if only in its driving" {
   expect 0 < fruitful < 30
 }
 
-test "a deadline in the middle of a search returns the last round that was sent" {
+test "a deadline in the middle of a search ends just that call, with its best round so far" {
   start = Clock.monotonic()
   var desk = Desk.new()
   desk.open_van("a", start)
   desk.open_van("b", start, deadline_ms: 1001)
-  [.., :update(last)] = desk.record(desk.next_slice("a").run()) else panic("no better round")
+  progress = desk.next_slice("a").run()
+  [.., :update(last)] = desk.record(progress) else panic("no better round")
+  expect progress.found.last() == last.round.order  // In this town, the best so far is an update.
 
   expect desk.next_deadline() == start + 1s
   expect desk.end_overdue(start + 999ms) == []
@@ -164,16 +167,24 @@ test "every call ends once, when it should, with the best round found" (steps: L
 }
 
 test "so does one whose best round drives less than its only update" {
-  play(List.filled(257, Step.pass(0)) + [:plan(:a, 1), :start_slices, :finish_slice])
+  seed = 257  // Few towns are like this one, which the test above came upon.
+  job = drawn_job(seed)
+  orders = search_alone(job, 1).orders()
+  expect orders.size > 1 and model.updates_among(job, orders).size == 1
+
+  play([:plan(:a, 1), :start_slices, :finish_slice], first_seed: seed)
 }
 
-fn play(steps: [Step]) {
+fn drawn_job(seed: Int) -> Job { town(u32(seed), 5, 900, squeeze: 2) }
+
+// Each step has the next seed, so every plan is for another town.
+fn play(steps: [Step], first_seed: Int = 0) {
   var desk = Desk.new(), heard = Map<Text, Heard>(), now = Clock.monotonic()
   var running = Deque<Slice>()
   for i, step in steps {
     match step {
       :plan(van, deadline_ms) => {
-        job = town(u32(i), 5, 900, 2)
+        job = drawn_job(first_seed + i)
         is_new = not heard.has(van.name)
         if is_new {
           heard[van.name] = Heard { job, deadline: now + Duration.from_ms(deadline_ms) }
