@@ -47,35 +47,28 @@ pub fn Call.best_as_update(self) -> Update {
 pub fn Call.offer(edit self, order: [Int]) -> Update? {
   proved require is_fit_to_send(@job.value, order)
   claim @id == old @id and @job == old @job and @deadline == old @deadline
-  claim if result is some(update) {
-    update.round == @best
-      and @best.order == order
-      and @best.beats(old @best)
-      and update.call == @id
-      and update.number == @number
-      and @number == old @number + 1
-  } else {
-    @number == old @number and @best.is_as_quick_as(old @best)
-  }
 
+  // Which round it keeps.
   claim if is_better(@job.value, order, (old @best).order) {
     @best.order == order
   } else {
     self == old self
   }
 
-  // No better round is passed over.
+  // What she's told. Either way, she loses no delivery, and is only back later for more of them.
+  claim if is_worth_an_update(@job.value, order, (old @best).order) {
+    result == Update { call: @id, number: @number, round: @best }
+      and @number == old @number + 1
+      and @best.beats(old @best)
+  } else {
+    result is none and @number == old @number and @best.is_as_quick_as(old @best)
+  }
+
+  // Those are the contract. This is the harm, which doesn't rely on `is_better`: no round with this
+  // order beats the one that's kept, wherever its breaks are.
   claim every offered: Round {
     if offered.order == order and offered.is_sound(@job.value) { not offered.beats(@best) }
   }
-
-  claim (result is not none) == is_worth_an_update(@job.value, order, (old @best).order)
-
-  // She never loses a delivery to an update, however much time that would save.
-  claim @best.order.size >= (old @best).order.size
-
-  // Nor does saving driving ever get the van back later.
-  claim @best.order.size > (old @best).order.size or @best.seconds <= (old @best).seconds
 
   round = checked(@job.value, order)
   proof sound_rounds_have_good_orders(@job.value, round)
