@@ -27,8 +27,7 @@ These are in a dispatcher's words.
 12. A caller who has hung up doesn't keep a place or a core from me for more than a few seconds.
 
 ## Other rules
-The search:
-- A deadline of 0 gets the first round.
+The search, which runs in slices of a few milliseconds:
 - The same job always gets the same rounds in the same order. More time only gets further.
 - A search gives up after 30 steps for each pair of stops without a better round, even one that only
   drives less. That doesn't end its call.
@@ -47,7 +46,7 @@ Taking turns:
 - Within a connection, a call that found a better round in its last 10 slices, even one that only
   drives less, gets 4 times the slices of one that hasn't, and 16 times those of one that has gone
   100. It never gets more than one core, and time that it got while cores were spare isn't held
-  against it when more vans come.
+  against it when more vans come. A new call starts level with the one that's next in turn.
 - Connections take equal turns, whatever they send, though a new one's first slices go ahead. A turn
   is one slice for each of as many of its calls as there are cores.
 - Of the plans that have arrived on a connection, each gets its first round before any call gets a
@@ -55,21 +54,14 @@ Taking turns:
   most awkward job. With breaks, it's up to 20 ms for 500 stops, and 0.3 s for the most awkward.
 
 Requests:
-- A name belongs to its connection, and can be used again after its `done`.
 - An accept that crosses with the deadline's `done` is refused with `no_such_call`.
-- An unknown field makes a request invalid, so that a misspelled `end` isn't ignored.
 - A line that holds far more than any request can is `invalid` as too large, whatever else is wrong.
 
 Connections:
-- A line that names no call closes the connection. That includes one that's blank or isn't JSON, or
-  whose name is empty or too long. So does a minute of silence with no call open, or in the middle
-  of a line.
-- If a client stops reading, her connection's requests, searches and `done` messages wait for her,
-  and it's reset after a minute. Meanwhile the server takes in at most 80 MiB of her requests. If
-  she has closed her sending side, her five seconds begin once she reads again.
+- If a client closes her sending side while the server is waiting for her to read, her five seconds
+  begin once she reads again.
 - Memory is short once open calls' jobs, and the requests of callers who aren't reading, take 37% of
   the server's limit.
 - A caller whose machine drops off the network, without closing, looks like a quiet one. She keeps
   her place until TCP finds her gone, which takes a few minutes.
-- Calls end once their connection is found to be gone, and nothing is saved. A connection that's
-  reset gets no `done`.
+- Calls end once their connection is found to be gone, and nothing is saved.
