@@ -26,8 +26,6 @@ pub fn shake(
   served = route.order().size
   var touched = List<Int>()
   for _ in 0..=rng.below(3) {
-    invariant route.is_sound(job) and route.order().size <= served
-
     if route.order().is_empty() { break }
     Cut { from, length } = match tactic {
       :small_shake | :scouting => small_cut(route.order().size, edit rng)

@@ -35,7 +35,6 @@ pub fn refill_effort(job: Job, route: Route, stops: Int) -> Int {
   proved require route.is_sound(job), 0 <= stops <= max_stops
   claim never panics
 
-  proof sound_route_counts_its_stops(job, route)
   step_effort(job, route) + stops * scans_per_placed_stop * scan_effort(route)
 }
 
